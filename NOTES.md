@@ -1,0 +1,23 @@
+# Notes
+
+## Open questions
+- **Does a corner connect?** SPEC.md doesn't say. Here cells are neighbors when they share an edge,
+  so a river that's painted as a diagonal line is a chain of ponds. To be safe for those who count
+  corners too, each label's number of regions is kept by both ways of counting.
+- **What if forbidden labels already touch in the painting?** If they share an edge, the map is
+  refused, and the failure names the two cells. If they only meet at a corner, it's accepted, and
+  they may still meet at that corner afterward.
+- **What is the allowed range of an area?** Here it's a percentage of what was painted, scaled to
+  the grid, so one range suits regions of all sizes. It can be set for each label.
+- **What do the weights weigh?** Here each label has one, which says how hard it pushes into its
+  neighbors.
+
+## Rules that always hold
+1. No island, lake or narrow connection is cut, joined to another or lost: each label has the same
+   number of regions at every scale.
+2. Labels that I forbid from touching never become neighbors.
+3. No region's area leaves the range that I allowed.
+4. Every fine cell names the painted region that it grew from, and has that region's label.
+5. The layout stays mine: regions that shared a border still do, and each region reaches the same
+   sides of the map.
+6. The same map, options and random numbers give the same result.
