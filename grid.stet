@@ -1,0 +1,77 @@
+// A rectangle of values, and positions in it.
+
+// A position, counted from 0 at the top left.
+pub data Cell { x: Int, y: Int }
+
+// The four cells that share an edge with this one. Some may be outside the grid.
+pub fn Cell.neighbors(self) -> [Cell; 4] {
+  [
+    Cell { x: @x, y: @y - 1 },
+    Cell { x: @x + 1, y: @y },
+    Cell { x: @x, y: @y + 1 },
+    Cell { x: @x - 1, y: @y },
+  ]
+}
+
+// A rectangle of at least one cell. Its rows run from top to bottom.
+pub type Grid<T: Copy + Owned> {
+  pub readonly width: Size,
+  pub readonly height: Size,
+  pub readonly rows: List<List<T>>,
+}
+  claim @width > 0 and @height > 0 and @rows.size == @height
+  claim every row in @rows { row.size == @width }
+
+// `uneven_row` holds the y of the first row that isn't as long as the top one.
+pub type GridError = empty | uneven_row(Int)
+
+GridError is Shown {
+  fn text(self) -> Text {
+    match self {
+      :empty => "the grid has no cells"
+      :uneven_row(y) => "the row at y = {y} isn't the same length as the top row"
+    }
+  }
+}
+
+pub fn Grid.of_rows(take rows: List<List<T>>) -> Grid<T> fails GridError {
+  if rows.all(row => row.is_empty()) { fail :empty }
+  width = rows[0].size
+  if rows.find_where(row => row.size != width) is some(y) { fail :uneven_row(y) }
+  Grid { width, height: rows.size, rows }
+}
+
+// Reads a grid that has a line for each row, and a character for each cell.
+pub fn parse(text: Str) -> Grid<Char> fails GridError {
+  Grid.of_rows(text.lines().map(line => line.char_list()))
+}
+
+pub fn Grid.has(self, cell: Cell) -> Bool { 0 <= cell.x < @width and 0 <= cell.y < @height }
+
+pub fn Grid.at(self, cell: Cell) -> T {
+  require @has(cell)
+
+  @rows[cell.y][cell.x]
+}
+
+// Returns none for a cell outside the grid.
+pub fn Grid.get(self, cell: Cell) -> T? {
+  if @has(cell) { @at(cell) } else { none }
+}
+
+pub fn Grid.set(edit self, cell: Cell, take value: T) {
+  require @has(cell)
+
+  @rows[cell.y][cell.x] = value
+}
+
+pub fn Grid.map<T: Copy + Owned, U: Copy + Owned>(self, convert: fn(T) -> U) -> Grid<U> {
+  Grid { width: @width, height: @height, rows: @rows.map(row => row.map(convert)) }
+}
+
+// Returns a grid in which each cell has become a block of two by two.
+pub fn Grid.doubled(self) -> Grid<T> {
+  (width, height) = (2 * @width, 2 * @height)
+  rows = List.filled_by(height, y => List.filled_by(width, x => @rows[y / 2][x / 2]))
+  Grid { width, height, rows }
+}

@@ -1,0 +1,22 @@
+test "a cell is found by its column and row" {
+  var grid = parse("abc\nd≈f\n")
+  expect (grid.width, grid.height) == (3, 2)
+  expect grid.at(Cell { x: 2, y: 0 }) == 'c' and grid.get(Cell { x: 1, y: 1 }) == '≈'
+
+  grid.set(Cell { x: 0, y: 1 }, 'x')
+  expect grid == parse("abc\r\nx≈f")
+}
+
+test "there is nothing outside the grid" {
+  (x, y) = each((-1, 0), (3, 0), (0, -1), (0, 2))
+  expect parse("abc\ndef").get(Cell { x, y }) is none
+}
+
+test "a grid is a rectangle with at least one cell" {
+  expect parse(each("", "\n\n")) fails :empty
+  expect parse("ab\nab\nabc") fails :uneven_row(2)
+  expect parse("\nab") fails :uneven_row(1)
+}
+
+expect parse("ab\ncd").doubled() == parse("aabb\naabb\nccdd\nccdd")
+expect parse("AB\nCD").map(letter => letter.lower_ascii()) == parse("ab\ncd")
