@@ -1,0 +1,50 @@
+// Finds the regions of a map. A region is all the cells of one label that can reach each other by
+// crossing edges.
+
+import ./grid { Cell, Grid }
+
+pub type RegionId = u32
+
+const unassigned: RegionId = 0xffff_ffff
+
+// Each cell may be a region of its own, so this is the most cells that there are ids for.
+pub const max_cells = 0xffff_ffff
+
+// `ids` has each cell's region. Regions are numbered in the reading order of their first cells.
+pub data Regions { ids: Grid<RegionId>, first_cells: List<Cell> }
+
+pub fn find<Label: Equal + Copy + Owned>(labels: Grid<Label>) -> Regions {
+  var ids = labels.map(_ => unassigned), first_cells = List<Cell>()
+  for y in 0..labels.height {
+    for x in 0..labels.width {
+      cell = Cell { x, y }
+      if ids.at(cell) != unassigned { continue }
+      flood(labels, edit ids, cell, RegionId(first_cells.size))
+      first_cells.push(cell)
+    }
+  }
+
+  Regions { ids, first_cells }
+}
+
+// Gives an id to each cell of the region that `start` is in.
+fn flood<Label: Equal + Copy + Owned>(
+  labels: Grid<Label>,
+  edit ids: Grid<RegionId>,
+  start: Cell,
+  id: RegionId,
+) {
+  require id != unassigned
+
+  label = labels.at(start)
+  ids.set(start, id)
+  var pending: List<Cell> = [start]
+  while pending.pop() is some(cell) {
+    for neighbor in cell.neighbors() {
+      if labels.get(neighbor) == label and ids.at(neighbor) == unassigned {
+        ids.set(neighbor, id)
+        pending.push(neighbor)
+      }
+    }
+  }
+}
