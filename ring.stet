@@ -1,0 +1,51 @@
+// Decides from the eight cells around a cell whether it can change its label without changing the
+// map's layout.
+
+// The labels around a cell, clockwise. Each shares an edge with the next, and those at even
+// positions also share one with the center.
+//
+//     7 0 1
+//     6 . 2
+//     5 4 3
+pub type Ring = [Int; 8]
+
+// Whether the center can change from the label `current` to `proposed`.
+pub fn keeps_layout(ring: Ring, current: Int, proposed: Int) -> Bool {
+  current != proposed
+    and is_one_arc(ring, current)
+    and is_one_arc(ring, proposed)
+    and [0, 2, 4, 6].all(side => keeps_border(ring, side, current, proposed))
+}
+
+// Whether a label's cells make one unbroken arc that shares an edge with the center. If so, they're
+// connected with or without the center, so losing it cuts nothing and gaining it joins nothing.
+fn is_one_arc(ring: Ring, label: Int) -> Bool {
+  var arcs = 0
+  for at in 0..8 {
+    if ring[at] == label and ring[(at + 1) % 8] != label { arcs += 1 }
+  }
+
+  arcs == 1 and (ring[0] == label or ring[2] == label or ring[4] == label or ring[6] == label)
+}
+
+// Whether the region that loses the center still borders the neighbor on this side afterward.
+// Without this, a pass from land to forest could close, though neither of them would be cut.
+fn keeps_border(ring: Ring, side: Size, current: Int, proposed: Int) -> Bool {
+  ring[side] == current
+    or ring[side] == proposed
+    or label_after_arc(ring, side, clockwise) == current
+    or label_after_arc(ring, side, counterclockwise) == current
+}
+
+const clockwise = 1
+const counterclockwise = 7
+
+// Walks around the ring from `start`, and returns the first label that's different.
+fn label_after_arc(ring: Ring, start: Size, direction: Size) -> Int? {
+  for distance in 1..8 {
+    label = ring[(start + distance * direction) % 8]
+    if label != ring[start] { return label }
+  }
+
+  none
+}
