@@ -13,6 +13,11 @@ pub fn Cell.neighbors(self) -> [Cell; 4] {
   ]
 }
 
+// Whether two cells share an edge.
+pub fn Cell.is_next_to(self, other: Cell) -> Bool {
+  (i128(@x) - other.x).abs() + (i128(@y) - other.y).abs() == 1
+}
+
 // A rectangle of at least one cell. Its rows run from top to bottom.
 pub type Grid<T: Copy + Owned> {
   pub readonly width: Size,

@@ -1,0 +1,58 @@
+// The map while it's being enlarged. It can only be changed by `double` and `try_adopt`, which keep
+// the package's rules whatever is asked of them.
+
+import ./grid { Cell, Grid }
+import ./regions { RegionId }
+import ./ring { Ring, keeps_layout }
+
+// The caller's labels are numbered from 0.
+pub type LabelId = Size
+
+// What's beyond each side of the map counts as a label of its own. A region's borders are kept, so
+// one that reaches a side goes on reaching it.
+const beyond_top = -1
+const beyond_bottom = -2
+const beyond_left = -3
+const beyond_right = -4
+
+// `ids` has each cell's region, and `labels` has each region's label.
+pub type Canvas { pub readonly ids: Grid<RegionId>, pub readonly labels: List<LabelId> }
+
+pub fn Canvas.new(take ids: Grid<RegionId>, take labels: List<LabelId>) -> Canvas {
+  Canvas { ids, labels }
+}
+
+pub fn Canvas.double(edit self) { @ids = @ids.doubled() }
+
+// Moves a cell into its neighbor's region, unless that would break a rule. Returns whether it did.
+pub fn Canvas.try_adopt(edit self, cell: Cell, neighbor: Cell) -> Bool {
+  require @ids.has(cell), @ids.has(neighbor), cell.is_next_to(neighbor)
+
+  (loser, winner) = (@ids.at(cell), @ids.at(neighbor))
+  if not keeps_layout(@ring(cell), @labels[loser], @labels[winner]) { return false }
+
+  @ids.set(cell, winner)
+  true
+}
+
+pub fn Canvas.ring(self, cell: Cell) -> Ring {
+  Cell { x, y } = cell
+  [
+    @label_at(Cell { x, y: y - 1 }),
+    @label_at(Cell { x: x + 1, y: y - 1 }),
+    @label_at(Cell { x: x + 1, y }),
+    @label_at(Cell { x: x + 1, y: y + 1 }),
+    @label_at(Cell { x, y: y + 1 }),
+    @label_at(Cell { x: x - 1, y: y + 1 }),
+    @label_at(Cell { x: x - 1, y }),
+    @label_at(Cell { x: x - 1, y: y - 1 }),
+  ]
+}
+
+pub fn Canvas.label_at(self, cell: Cell) -> Int {
+  if cell.y < 0 { return beyond_top }
+  if cell.y >= @ids.height { return beyond_bottom }
+  if cell.x < 0 { return beyond_left }
+  if cell.x >= @ids.width { return beyond_right }
+  @labels[@ids.at(cell)]
+}

@@ -1,0 +1,52 @@
+import random
+
+import ./regions
+import ./survey { Picture }
+
+fn doubled_canvas(rows: List<List<Int>>) -> Canvas {
+  painted = Grid.of_rows(rows)
+  found = regions.find(painted)
+  var canvas = Canvas(found.ids, found.first_cells.map(cell => LabelId(painted.at(cell))))
+  canvas.double()
+  canvas
+}
+
+fn Canvas.picture(self) -> Picture {
+  Picture { labels: @ids.map(id => Int(@labels[id])).rows, ids: @ids.rows }
+}
+
+// Proposes changes blindly, which tangles the regions far more than a real run does.
+fn Canvas.scramble(edit self, attempts: Int, edit rng: random.Rng) {
+  for _ in 0..attempts {
+    cell = Cell { x: rng.below(@ids.width), y: rng.below(@ids.height) }
+    neighbor = cell.neighbors()[rng.below(4)]
+    if @ids.has(neighbor) { _ = @try_adopt(cell, neighbor) }
+  }
+}
+
+fn Canvas.adopt_from_left(edit self, x: Int, y: Int) -> Bool {
+  @try_adopt(Cell { x, y }, Cell { x: x - 1, y })
+}
+
+test "a river can narrow, but can't be dammed" {
+  var canvas = doubled_canvas([[0, 1, 0]])
+  expect canvas.adopt_from_left(2, 0)
+  expect not canvas.adopt_from_left(3, 0)
+  expect canvas.picture().labels == [[0, 0, 0, 1, 0, 0], [0, 0, 1, 1, 0, 0]]
+}
+
+test "a region isn't pushed off a side of the map" {
+  var canvas = doubled_canvas([[0, 1]])
+  expect canvas.adopt_from_left(2, 0)
+  expect not canvas.adopt_from_left(3, 0)
+}
+
+test "no series of proposals changes the layout" (seed: u64) {
+  var rng = random.new(seed)
+  var canvas = doubled_canvas(survey.random_map(edit rng))
+  for _ in 0..5 {
+    before = canvas.picture()
+    canvas.scramble(300, edit rng)
+    survey.expect_same_layout(before, canvas.picture())
+  }
+}

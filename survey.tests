@@ -1,0 +1,99 @@
+// Slow and plain measurements of a whole map, for tests to compare before and after a change. They
+// call nothing in the package, so they can't share its mistakes.
+
+import random
+
+const edge_steps: List<(Int, Int)> = [(0, -1), (1, 0), (0, 1), (-1, 0)]
+const corner_steps: List<(Int, Int)> = [(-1, -1), (1, -1), (1, 1), (-1, 1)]
+
+// How many regions each label has. With `corners`, cells that meet at a corner are connected too.
+pub fn region_counts(labels: [List<Int>], corners: Bool) -> Map<Int, Int> {
+  steps = if corners { edge_steps + corner_steps } else { edge_steps }
+  var counts = Map<Int, Int>(), seen = labels.map(row => row.map(_ => false))
+  for start_y, row in labels {
+    for start_x, label in row {
+      if seen[start_y][start_x] { continue }
+      counts.increment(label)
+      var pending: List<(Int, Int)> = [(start_x, start_y)]
+      while pending.pop() is some((x, y)) {
+        if labels.get(y)?.get(x) != label or seen[y][x] { continue }
+        seen[y][x] = true
+        for (dx, dy) in steps { pending.push((x + dx, y + dy)) }
+      }
+    }
+  }
+
+  counts
+}
+
+// The pairs of different values that share an edge, in both orders.
+pub fn borders<T: Key + Plain>(rows: [List<T>]) -> Set<(T, T)> { pairs_at(rows, edge_steps) }
+
+// The pairs of different values that share an edge or a corner, in both orders.
+pub fn contacts<T: Key + Plain>(rows: [List<T>]) -> Set<(T, T)> {
+  pairs_at(rows, edge_steps + corner_steps)
+}
+
+fn pairs_at<T: Key + Plain>(rows: [List<T>], steps: [(Int, Int)]) -> Set<(T, T)> {
+  var pairs = Set<(T, T)>()
+  for y, row in rows {
+    for x, value in row {
+      for (dx, dy) in steps {
+        other = rows.get(y + dy)?.get(x + dx) else continue
+        if other != value { pairs.add((value, other)) }
+      }
+    }
+  }
+
+  pairs
+}
+
+// The values that reach the top, the bottom, the left and the right.
+pub fn sides(ids: [List<u32>]) -> List<Set<u32>> {
+  [
+    Set.of(ids[0]),
+    Set.of(ids[ids.size - 1]),
+    Set.of(ids.map(row => row[0])),
+    Set.of(ids.map(row => row[row.size - 1])),
+  ]
+}
+
+// A map's labels, and its region ids.
+pub data Picture { labels: List<List<Int>>, ids: List<List<u32>> }
+
+pub fn expect_same_layout(before: Picture, after: Picture) {
+  for corners in [false, true] {
+    expect region_counts(after.labels, corners) == region_counts(before.labels, corners)
+  }
+
+  pieces = region_counts(after.ids.map(row => row.map(id => Int(id))), corners: false)
+  expect pieces.all((_, count) => count == 1)
+  expect labels_by_region(after) == labels_by_region(before)
+
+  expect borders(after.ids).has_all(borders(before.ids))
+  expect contacts(before.ids).has_all(contacts(after.ids))
+  expect sides(after.ids) == sides(before.ids)
+}
+
+fn labels_by_region(picture: Picture) -> Set<(u32, Int)> {
+  var pairs = Set<(u32, Int)>()
+  for y, row in picture.ids {
+    for x, id in row { pairs.add((id, picture.labels[y][x])) }
+  }
+
+  pairs
+}
+
+// A map of up to 6 by 6 cells and up to 5 labels. Most are crowded with small regions.
+pub fn random_map(edit rng: random.Rng) -> List<List<Int>> {
+  (width, height, label_count) = (rng.between(1, 6), rng.between(1, 6), rng.between(2, 5))
+  List.filled_by(height, _ => List.filled_by(width, _ => rng.below(label_count)))
+}
+
+test "the measurements tell edges from corners" {
+  rows: List<List<Int>> = [[1, 2], [3, 1]]
+  expect region_counts(rows, corners: false) == Map.of_pairs([(1, 2), (2, 1), (3, 1)])
+  expect region_counts(rows, corners: true) == Map.of_pairs([(1, 1), (2, 1), (3, 1)])
+  expect borders(rows) == Set.of([(1, 2), (2, 1), (1, 3), (3, 1)])
+  expect contacts(rows).difference(borders(rows)) == Set.of([(2, 3), (3, 2)])
+}
