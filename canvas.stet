@@ -1,6 +1,7 @@
 // The map while it's being enlarged. It can only be changed by `double` and `try_adopt`, which keep
 // the package's rules whatever is asked of them.
 
+import ./area { AreaRange }
 import ./grid { Cell, Grid }
 import ./regions { RegionId }
 import ./ring { Ring, keeps_layout }
@@ -15,23 +16,36 @@ const beyond_bottom = -2
 const beyond_left = -3
 const beyond_right = -4
 
-// `ids` has each cell's region, and `labels` has each region's label.
-pub type Canvas { pub readonly ids: Grid<RegionId>, pub readonly labels: List<LabelId> }
+pub data RegionState { label: LabelId, area: Int, nominal_area: Int, range: AreaRange }
 
-pub fn Canvas.new(take ids: Grid<RegionId>, take labels: List<LabelId>) -> Canvas {
-  Canvas { ids, labels }
+fn RegionState.can_grow_by(self, cells: Int) -> Bool { @range.allows(@area + cells, @nominal_area) }
+
+// `ids` has each cell's position in `regions`.
+pub type Canvas { pub readonly ids: Grid<RegionId>, pub readonly regions: List<RegionState> }
+
+pub fn Canvas.new(take ids: Grid<RegionId>, take regions: List<RegionState>) -> Canvas {
+  Canvas { ids, regions }
 }
 
-pub fn Canvas.double(edit self) { @ids = @ids.doubled() }
+pub fn Canvas.double(edit self) {
+  @ids = @ids.doubled()
+  for edit region in @regions {
+    region.area *= 4
+    region.nominal_area *= 4
+  }
+}
 
 // Moves a cell into its neighbor's region, unless that would break a rule. Returns whether it did.
 pub fn Canvas.try_adopt(edit self, cell: Cell, neighbor: Cell) -> Bool {
   require @ids.has(cell), @ids.has(neighbor), cell.is_next_to(neighbor)
 
   (loser, winner) = (@ids.at(cell), @ids.at(neighbor))
-  if not keeps_layout(@ring(cell), @labels[loser], @labels[winner]) { return false }
+  if not @regions[loser].can_grow_by(-1) or not @regions[winner].can_grow_by(1) { return false }
+  if not keeps_layout(@ring(cell), @regions[loser].label, @regions[winner].label) { return false }
 
   @ids.set(cell, winner)
+  @regions[loser].area -= 1
+  @regions[winner].area += 1
   true
 }
 
@@ -54,5 +68,5 @@ pub fn Canvas.label_at(self, cell: Cell) -> Int {
   if cell.y >= @ids.height { return beyond_bottom }
   if cell.x < 0 { return beyond_left }
   if cell.x >= @ids.width { return beyond_right }
-  @labels[@ids.at(cell)]
+  @regions[@ids.at(cell)].label
 }

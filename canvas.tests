@@ -1,18 +1,26 @@
 import random
 
-import ./regions
+import ./regions { find }
 import ./survey { Picture }
 
-fn doubled_canvas(rows: List<List<Int>>) -> Canvas {
+const any_area = AreaRange { min_percent: 0, max_percent: Int.max_value() }
+
+fn doubled_canvas(rows: List<List<Int>>, range: AreaRange = any_area) -> Canvas {
   painted = Grid.of_rows(rows)
-  found = regions.find(painted)
-  var canvas = Canvas(found.ids, found.first_cells.map(cell => LabelId(painted.at(cell))))
+  found = find(painted)
+  areas = found.areas()
+  states = List.filled_by(areas.size, id => {
+    label = painted.at(found.first_cells[id])
+    RegionState { label, area: areas[id], nominal_area: areas[id], range }
+  })
+
+  var canvas = Canvas(found.ids, states)
   canvas.double()
   canvas
 }
 
 fn Canvas.picture(self) -> Picture {
-  Picture { labels: @ids.map(id => Int(@labels[id])).rows, ids: @ids.rows }
+  Picture { labels: @ids.map(id => Int(@regions[id].label)).rows, ids: @ids.rows }
 }
 
 // Proposes changes blindly, which tangles the regions far more than a real run does.
@@ -49,4 +57,22 @@ test "no series of proposals changes the layout" (seed: u64) {
     canvas.scramble(300, edit rng)
     survey.expect_same_layout(before, canvas.picture())
   }
+}
+
+test "a region doesn't shrink below its range" {
+  var canvas = doubled_canvas([[0, 0, 1]], AreaRange { ..any_area, min_percent: 75 })
+  expect canvas.adopt_from_left(4, 0)
+  expect not canvas.adopt_from_left(4, 1)
+  expect canvas.regions.map(region => region.area) == [9, 3]
+}
+
+test "a region doesn't grow above its range, which scales with the map" {
+  var canvas = doubled_canvas([[0, 1, 1]], AreaRange { ..any_area, max_percent: 135 })
+  expect canvas.adopt_from_left(2, 0)
+  expect not canvas.adopt_from_left(2, 1)
+
+  canvas.double()
+  expect canvas.adopt_from_left(4, 2)
+  expect not canvas.adopt_from_left(4, 3)
+  expect canvas.regions.map(region => region.area) == [21, 27]
 }

@@ -48,3 +48,13 @@ fn flood<Label: Equal + Copy + Owned>(
     }
   }
 }
+
+// Counts the cells of each region.
+pub fn Regions.areas(self) -> List<Int> {
+  var areas = List.filled(@first_cells.size, 0)
+  for row in @ids.rows {
+    for id in row { areas[id] += 1 }
+  }
+
+  areas
+}
