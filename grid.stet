@@ -27,6 +27,8 @@ pub type Grid<T: Copy + Owned> {
   claim @width > 0 and @height > 0 and @rows.size == @height
   claim every row in @rows { row.size == @width }
 
+Grid is Equal
+
 // `uneven_row` holds the y of the first row that isn't as long as the top one.
 pub type GridError = empty | uneven_row(Int)
 

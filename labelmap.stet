@@ -1,12 +1,132 @@
 // Enlarges a small grid of labels into a large, organic one with the same layout.
+//
+//     painted = labelmap.parse("~~~~\n~.T~\n~~~~")
+//     var rng = random.new(7)
+//     map = labelmap.enlarge(painted, 5, edit rng)  // 128 by 96 cells
 
 pub module
 
-import ./grid
+import random
 
+import ./area
+import ./borders { Style }
+import ./canvas { Canvas, LabelId, RegionState }
+import ./grid
+import ./regions { Regions, max_cells }
+
+pub type AreaRange = area.AreaRange
 pub type Cell = grid.Cell
 pub type Grid<T: Copy + Owned> = grid.Grid<T>
 pub type GridError = grid.GridError
+pub type RegionId = regions.RegionId
+
+// An option may name a label that the map doesn't have, so that one Options can serve many maps.
+pub data Options<Label: Key + Copy + Owned> {
+  // From 0 for rounded borders to 1 for ragged ones.
+  roughness: F64 = 0.5,
+  // The range for each region whose label isn't in `area_by_label`.
+  area: AreaRange = AreaRange { min_percent: 75, max_percent: 125 },
+  area_by_label: Map<Label, AreaRange> = Map(),
+}
+
+// A region of the painting, and what became of it.
+pub data Region<Label: Copy + Owned> {
+  label: Label,
+  painted_cell: Cell,  // Its first cell in the painting, in reading order.
+  painted_area: Int,   // In cells of the painting.
+  area: Int,           // In cells of the enlarged map.
+}
+
+// A RegionId is a position in `regions`.
+pub data Enlarged<Label: Copy + Owned> {
+  labels: Grid<Label>,
+  region_ids: Grid<RegionId>,
+  painted_region_ids: Grid<RegionId>,
+  regions: List<Region<Label>>,
+}
+
+pub type EnlargeError =
+  | negative_doublings
+  | too_large
+  | bad_roughness(F64)
+  | bad_area_range(AreaRange)
+
+EnlargeError is Shown {
+  fn text(self) -> Text {
+    match self {
+      :negative_doublings => "the number of doublings is negative"
+      :too_large => "the enlarged map would have more than {max_cells.with_commas()} cells"
+      :bad_roughness(roughness) => "a roughness of {roughness} isn't between 0 and 1"
+      :bad_area_range(range) => "an area range of {range.min_percent}% to {range.max_percent}% "
+        + "is negative or leaves out 100%"
+    }
+  }
+}
 
 // Reads a grid that has a line for each row, and a character for each cell.
 pub fn parse(text: Str) -> Grid<Char> fails GridError { grid.parse(text) }
+
+// Doubles a map's width and height `doublings` times, and reshapes its borders each time. From the
+// same random numbers, fewer doublings give an earlier stage of the same map.
+pub fn enlarge<Label: Key + Copy + Owned>(
+  painted: Grid<Label>,
+  doublings: Int,
+  edit rng: random.Rng,
+  options: Options<Label> = Options {},
+) -> Enlarged<Label> fails EnlargeError {
+  check_size(painted.width * painted.height, doublings)
+  options.check()
+
+  found = regions.find(painted)
+  labels = found.first_cells.map(cell => painted.at(cell))
+  painted_areas = found.areas()
+  label_ids = number_labels(labels)
+  states = List.filled_by(labels.size, id => RegionState {
+    label: label_ids[labels[id]],
+    area: painted_areas[id],
+    nominal_area: painted_areas[id],
+    range: options.area_by_label.get(labels[id]) else options.area,
+  })
+
+  var canvas = Canvas(found.ids, states)
+  style = Style { roughness: options.roughness }
+  for _ in 0..doublings {
+    canvas.double()
+    borders.reshape(edit canvas, style, edit rng)
+  }
+
+  Enlarged {
+    labels: canvas.ids.map(id => labels[id]),
+    regions: List.filled_by(labels.size, id => Region {
+      label: labels[id],
+      painted_cell: found.first_cells[id],
+      painted_area: painted_areas[id],
+      area: canvas.regions[id].area,
+    }),
+    painted_region_ids: found.ids,
+    region_ids: canvas.ids,
+  }
+}
+
+fn check_size(painted_cells: Int, doublings: Int) fails EnlargeError {
+  if doublings < 0 { fail :negative_doublings }
+  growth = 4.checked_pow(doublings) else fail :too_large
+  if painted_cells > max_cells / growth { fail :too_large }
+}
+
+fn Options.check(self) fails EnlargeError {
+  if not (0.0 <= @roughness <= 1.0) { fail :bad_roughness(@roughness) }
+  for range in @area_by_label.values() + [@area] {
+    if not range.is_valid() { fail :bad_area_range(range) }
+  }
+}
+
+// Numbers the different labels in the order that they first appear.
+fn number_labels<Label: Key + Copy + Owned>(labels: [Label]) -> Map<Label, LabelId> {
+  var ids = Map<Label, LabelId>()
+  for label in labels {
+    if not ids.has(label) { ids[label] = ids.size }
+  }
+
+  ids
+}

@@ -1,0 +1,80 @@
+// Makes the borders of a freshly doubled map look natural. This module only proposes changes. The
+// Canvas decides which are safe, so the look can be tuned here without risk to the layout.
+
+import random
+
+import ./canvas { Canvas }
+import ./grid { Cell, Grid }
+import ./regions { RegionId }
+
+pub data Style { roughness: F64 }
+
+// How much each surrounding cell multiplies the odds of its own label. It runs from 8 for the
+// smoothest map to 1 for the roughest, on a curve that was chosen by eye.
+fn Style.cohesion(self) -> F64 { 1.0 + 7.0 * (1.0 - @roughness).powi(3) }
+
+// A cell that may change at this scale. It may only join one of the regions that were beside it
+// just after the doubling, so that a region can't creep along a border and stray from its place.
+type LooseCell { cell: Cell, candidates: [RegionId; 3] }
+
+pub fn reshape(edit canvas: Canvas, style: Style, edit rng: random.Rng) {
+  var cells = loose_cells(canvas.ids, edit rng)
+
+  // The first pass is pure noise, which breaks up straight lines, and the others smooth it.
+  for cohesion in [1.0, style.cohesion(), style.cohesion()] {
+    // In a fixed order, the top of a region would use up all the area that it may gain or lose.
+    rng.shuffle(edit cells)
+    for loose in cells {
+      rival = loose.pick_rival(canvas.ids, edit rng) else continue
+      if rng.chance(chance_to_adopt(canvas, loose.cell, rival, cohesion)) {
+        _ = canvas.try_adopt(loose.cell, rival)
+      }
+    }
+  }
+}
+
+// Finds the cells on borders. At least one cell of each doubled block is left out, or smoothing
+// would wear peninsulas away and fill in bays.
+fn loose_cells(ids: Grid<RegionId>, edit rng: random.Rng) -> List<LooseCell> {
+  var cells = List<LooseCell>()
+  for top in 0..ids.height by 2 {
+    for left in 0..ids.width by 2 {
+      start = cells.size
+      own = ids.at(Cell { x: left, y: top })
+      for (y, outer_y) in [(top, top - 1), (top + 1, top + 2)] {
+        for (x, outer_x) in [(left, left - 1), (left + 1, left + 2)] {
+          horizontal = ids.get(Cell { x: outer_x, y }) else own
+          vertical = ids.get(Cell { x, y: outer_y }) else own
+          if horizontal != own or vertical != own {
+            cells.push(LooseCell { cell: Cell { x, y }, candidates: [own, horizontal, vertical] })
+          }
+        }
+      }
+
+      if cells.size == start + 4 { _ = cells.swap_remove(start + rng.below(4)) }
+    }
+  }
+
+  cells
+}
+
+// Picks a neighbor whose region the cell could move to, if there is one.
+fn LooseCell.pick_rival(self, ids: Grid<RegionId>, edit rng: random.Rng) -> Cell? {
+  var rivals = [@cell; 4], count = 0
+  for neighbor in @cell.neighbors() {
+    if ids.get(neighbor) is some(id) and id != ids.at(@cell) and @candidates.has(id) {
+      rivals[count] = neighbor
+      count += 1
+    }
+  }
+
+  rng.choice(rivals[..count])
+}
+
+fn chance_to_adopt(canvas: Canvas, cell: Cell, rival: Cell, cohesion: F64) -> F64 {
+  (current, proposed) = (canvas.label_at(cell), canvas.label_at(rival))
+  ring = canvas.ring(cell)
+  lead = ring.count(label => label == current) - ring.count(label => label == proposed)
+  odds_against = cohesion.powi(lead)
+  1.0 / (1.0 + odds_against)
+}

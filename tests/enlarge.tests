@@ -1,0 +1,161 @@
+// These tests see the package as a user does.
+
+import labelmap { AreaRange, Cell, Enlarged, Grid, Options, Region }
+import random
+
+import ../survey { Picture }
+
+const island = """
+  ~~~~~~~~
+  ~...~TT~
+  ~.~..TT~
+  ~...~~~~
+  ~~~~~~.~
+  """
+
+fn enlarge_text(
+  text: Str,
+  doublings: Int,
+  options: Options<Char> = Options {},
+  seed: Int = 1,
+) -> Enlarged<Char> {
+  var rng = random.new(seed)
+  labelmap.enlarge(labelmap.parse(text), doublings, edit rng, options)
+}
+
+fn picture(map: Enlarged<Int>) -> Picture {
+  Picture { labels: map.labels.rows, ids: map.region_ids.rows }
+}
+
+fn random_range(edit rng: random.Rng) -> AreaRange {
+  AreaRange { min_percent: rng.between(0, 100), max_percent: rng.between(100, 200) }
+}
+
+fn random_options(edit rng: random.Rng) -> Options<Int> {
+  Options {
+    roughness: rng.float(),
+    area: random_range(edit rng),
+    area_by_label: Map.of_pairs([(1, random_range(edit rng))]),
+  }
+}
+
+fn count_cells(ids: Grid<u32>, id: Int) -> Int {
+  ids.rows.sum(row => row.count(each => each == id))
+}
+
+test "any map keeps its layout and its areas at every scale" (seed: u64) {
+  var rng = random.new(seed)
+  painted = Grid.of_rows(survey.random_map(edit rng))
+  options = random_options(edit rng)
+  doublings = rng.between(0, 3)
+  scale = 1 << doublings
+  map = labelmap.enlarge(painted, doublings, edit rng, options)
+
+  expect (map.labels.width, map.labels.height) == (painted.width * scale, painted.height * scale)
+  before = Picture { labels: painted.rows, ids: map.painted_region_ids.rows }
+  survey.expect_same_layout(before, picture(map))
+  expect map.regions.size == survey.region_counts(painted.rows, corners: false).values().sum()
+
+  for id, region in map.regions {
+    expect map.painted_region_ids.at(region.painted_cell) == id
+    expect region.label == painted.at(region.painted_cell)
+    expect region.painted_area == count_cells(map.painted_region_ids, id)
+    expect region.area == count_cells(map.region_ids, id)
+
+    range = if region.label == 1 { options.area_by_label[1] } else { options.area }
+    nominal = region.painted_area * scale * scale
+    expect nominal * range.min_percent <= region.area * 100 <= nominal * range.max_percent
+  }
+}
+
+test "a painted cell keeps some of its ground, and spreads no further than the next" (seed: u64) {
+  var rng = random.new(seed)
+  painted = Grid.of_rows(survey.random_map(edit rng))
+  options = random_options(edit rng)
+  map = labelmap.enlarge(painted, 3, edit rng, options)
+
+  for y, row in map.painted_region_ids.rows {
+    for x, id in row {
+      block = map.region_ids.rows[8 * y..8 * y + 8].flat_map(fine => copy fine[8 * x..8 * x + 8])
+      nearby = List
+        .filled_by(9, at => Cell { x: x + at % 3 - 1, y: y + at / 3 - 1 })
+        .filter_map(cell => map.painted_region_ids.get(cell))
+      expect block.has(id) and block.all(found => nearby.has(found))
+    }
+  }
+}
+
+test "no doublings give the painting back, with its regions" {
+  map = enlarge_text("~.~\n~..", 0)
+  expect map.labels.rows == labelmap.parse("~.~\n~..").rows
+  expect map.region_ids.rows == [[0, 1, 2], [0, 1, 1]]
+  expect map.regions[2]
+    == Region { label: '~', painted_cell: Cell { x: 2, y: 0 }, painted_area: 1, area: 1 }
+}
+
+test "the random numbers decide the map" {
+  expect enlarge_text(island, 3, seed: 5) == enlarge_text(island, 3, seed: 5)
+  expect enlarge_text(island, 3, seed: 5).labels != enlarge_text(island, 3, seed: 6).labels
+}
+
+test "fewer doublings give an earlier stage of the same map" {
+  (earlier, later) = (enlarge_text(island, 3).region_ids, enlarge_text(island, 4).region_ids)
+  for y, row in earlier.rows {
+    for x, id in row {
+      expect later.rows[2 * y..2 * y + 2].any(fine => fine[2 * x..2 * x + 2].has(id))
+    }
+  }
+}
+
+// How many times the label changes along the rows.
+fn border_length(labels: Grid<Char>) -> Int {
+  labels.rows.sum(row => row.chunks_by(label => label).size - 1)
+}
+
+test "a rougher map has longer borders" {
+  lengths = [0.0, 0.5, 1.0].map(roughness => {
+    border_length(enlarge_text(island, 4, Options { roughness }).labels)
+  })
+
+  expect lengths[0] < lengths[1] < lengths[2]
+}
+
+test "a range of exactly 100 percent keeps a label's regions square" {
+  exact = AreaRange { min_percent: 100, max_percent: 100 }
+  map = enlarge_text(island, 2, Options { area_by_label: Map.of_pairs([('T', exact)]) })
+  square = labelmap.parse(island).doubled().doubled()
+  expect map.labels.map(label => label == 'T') == square.map(label => label == 'T')
+  expect map.labels != square
+}
+
+type Terrain = water | land
+
+test "a label can be a variant or a text" {
+  var rng = random.new(1)
+  by_case = labelmap.enlarge(Grid<Terrain>.of_rows([[:water, :land]]), 2, edit rng)
+  rng = random.new(1)
+  by_name = labelmap.enlarge(Grid<Text>.of_rows([["water", "land"]]), 2, edit rng)
+  expect by_case.labels.map(terrain => "{terrain.name}") == by_name.labels
+}
+
+test "an impossible size is refused" {
+  expect enlarge_text("~", -1) fails :negative_doublings
+  expect enlarge_text("~", each(16, 31, 32, Int.max_value())) fails :too_large
+
+  // This would be just one cell too many.
+  var rng = random.new(1)
+  expect labelmap.enlarge(Grid<Int>.of_rows([[0, 0], [0, 0]]), 15, edit rng) fails :too_large
+}
+
+test "a roughness outside 0 to 1 is refused" {
+  roughness = each(-0.1, 1.1, 0.0 / 0.0)
+  expect enlarge_text("~", 1, Options { roughness }) fails :bad_roughness(_)
+}
+
+test "an area range that's negative or leaves out the painted size is refused" {
+  (min_percent, max_percent) = each((-1, 100), (101, 200), (0, 99))
+  area = AreaRange { min_percent, max_percent }
+  expect enlarge_text("~", 1, Options { area }) fails :bad_area_range(_)
+  area_by_label = Map.of_pairs([('~', area)])
+  expect enlarge_text("~", 1, Options { area_by_label }) fails :bad_area_range(_)
+}
