@@ -7,7 +7,8 @@ import ./canvas { Canvas }
 import ./grid { Cell, Grid }
 import ./regions { RegionId }
 
-pub data Style { roughness: F64 }
+// `weights` has an item for each LabelId.
+pub data Style { roughness: F64, weights: List<F64> }
 
 // How much each surrounding cell multiplies the odds of its own label. It runs from 8 for the
 // smoothest map to 1 for the roughest, on a curve that was chosen by eye.
@@ -26,7 +27,7 @@ pub fn reshape(edit canvas: Canvas, style: Style, edit rng: random.Rng) {
     rng.shuffle(edit cells)
     for loose in cells {
       rival = loose.pick_rival(canvas.ids, edit rng) else continue
-      if rng.chance(chance_to_adopt(canvas, loose.cell, rival, cohesion)) {
+      if rng.chance(style.chance_to_adopt(canvas, loose.cell, rival, cohesion)) {
         _ = canvas.try_adopt(loose.cell, rival)
       }
     }
@@ -71,10 +72,12 @@ fn LooseCell.pick_rival(self, ids: Grid<RegionId>, edit rng: random.Rng) -> Cell
   rng.choice(rivals[..count])
 }
 
-fn chance_to_adopt(canvas: Canvas, cell: Cell, rival: Cell, cohesion: F64) -> F64 {
+fn Style.chance_to_adopt(self, canvas: Canvas, cell: Cell, rival: Cell, cohesion: F64) -> F64 {
   (current, proposed) = (canvas.label_at(cell), canvas.label_at(rival))
+  if @weights[proposed] == 0.0 { return 0.0 }
+
   ring = canvas.ring(cell)
   lead = ring.count(label => label == current) - ring.count(label => label == proposed)
-  odds_against = cohesion.powi(lead)
+  odds_against = @weights[current] / @weights[proposed] * cohesion.powi(lead)
   1.0 / (1.0 + odds_against)
 }

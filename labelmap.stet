@@ -22,6 +22,9 @@ pub type RegionId = regions.RegionId
 
 // An option may name a label that the map doesn't have, so that one Options can serve many maps.
 pub data Options<Label: Key + Copy + Owned> {
+  // How hard each label pushes into its neighbors. Only ratios matter. A label that's left out has
+  // a weight of 1, and one with a weight of 0 never gains a cell.
+  weights: Map<Label, F64> = Map(),
   // From 0 for rounded borders to 1 for ragged ones.
   roughness: F64 = 0.5,
   // The range for each region whose label isn't in `area_by_label`.
@@ -48,6 +51,7 @@ pub data Enlarged<Label: Copy + Owned> {
 pub type EnlargeError =
   | negative_doublings
   | too_large
+  | bad_weight(F64)
   | bad_roughness(F64)
   | bad_area_range(AreaRange)
 
@@ -56,6 +60,7 @@ EnlargeError is Shown {
     match self {
       :negative_doublings => "the number of doublings is negative"
       :too_large => "the enlarged map would have more than {max_cells.with_commas()} cells"
+      :bad_weight(weight) => "a weight of {weight} is negative or isn't finite"
       :bad_roughness(roughness) => "a roughness of {roughness} isn't between 0 and 1"
       :bad_area_range(range) => "an area range of {range.min_percent}% to {range.max_percent}% "
         + "is negative or leaves out 100%"
@@ -89,7 +94,8 @@ pub fn enlarge<Label: Key + Copy + Owned>(
   })
 
   var canvas = Canvas(found.ids, states)
-  style = Style { roughness: options.roughness }
+  weights = label_ids.keys().map(label => options.weights.get(label) else 1.0)
+  style = Style { roughness: options.roughness, weights }
   for _ in 0..doublings {
     canvas.double()
     borders.reshape(edit canvas, style, edit rng)
@@ -115,6 +121,10 @@ fn check_size(painted_cells: Int, doublings: Int) fails EnlargeError {
 }
 
 fn Options.check(self) fails EnlargeError {
+  for _, weight in @weights {
+    if not weight.is_finite() or weight < 0.0 { fail :bad_weight(weight) }
+  }
+
   if not (0.0 <= @roughness <= 1.0) { fail :bad_roughness(@roughness) }
   for range in @area_by_label.values() + [@area] {
     if not range.is_valid() { fail :bad_area_range(range) }

@@ -33,6 +33,7 @@ fn random_range(edit rng: random.Rng) -> AreaRange {
 
 fn random_options(edit rng: random.Rng) -> Options<Int> {
   Options {
+    weights: Map.of_pairs([(0, 10.0 * rng.float()), (2, F64(rng.below(3)))]),
     roughness: rng.float(),
     area: random_range(edit rng),
     area_by_label: Map.of_pairs([(1, random_range(edit rng))]),
@@ -158,4 +159,33 @@ test "an area range that's negative or leaves out the painted size is refused" {
   expect enlarge_text("~", 1, Options { area }) fails :bad_area_range(_)
   area_by_label = Map.of_pairs([('~', area)])
   expect enlarge_text("~", 1, Options { area_by_label }) fails :bad_area_range(_)
+}
+
+fn weighted(water: F64, land: F64) -> Options<Char> {
+  Options { weights: Map.of_pairs([('~', water), ('.', land)]) }
+}
+
+const coast = "~~~~....\n".repeat(8)
+
+test "a heavier label gains more ground" {
+  land =
+    [0.25, 1.0, 4.0].map(weight => enlarge_text(coast, 3, weighted(1.0, weight)).regions[1].area)
+  expect land[0] < land[1] < land[2]
+}
+
+test "only the ratio of two weights matters, and the default is 1" {
+  weight = each(5e-324, 3.0, F64.max_value())
+  expect enlarge_text(coast, 2, weighted(weight, weight)) == enlarge_text(coast, 2)
+  expect enlarge_text(coast, 2, Options { weights: Map.of_pairs([('.', 2.0)]) })
+    == enlarge_text(coast, 2, weighted(1.0, 2.0))
+}
+
+test "a label of weight 0 never gains a cell" {
+  map = enlarge_text(coast, 2, weighted(0.0, each(0.0, 1.0)))
+  expect map.labels.rows.all(row => not row[16..].has('~'))
+}
+
+test "a weight that's negative or isn't finite is refused" {
+  weight = each(-1.0, F64.infinity(), 0.0 / 0.0)
+  expect enlarge_text(coast, 1, weighted(1.0, weight)) fails :bad_weight(_)
 }
