@@ -20,11 +20,18 @@ pub data RegionState { label: LabelId, area: Int, nominal_area: Int, range: Area
 
 fn RegionState.can_grow_by(self, cells: Int) -> Bool { @range.allows(@area + cells, @nominal_area) }
 
-// `ids` has each cell's position in `regions`.
-pub type Canvas { pub readonly ids: Grid<RegionId>, pub readonly regions: List<RegionState> }
+pub type Canvas {
+  pub readonly ids: Grid<RegionId>,  // Each cell's region, as a position in `regions`.
+  pub readonly regions: List<RegionState>,
+  forbidden: Set<(Int, Int)>,  // Pairs of labels that may not touch, in either order.
+}
 
-pub fn Canvas.new(take ids: Grid<RegionId>, take regions: List<RegionState>) -> Canvas {
-  Canvas { ids, regions }
+pub fn Canvas.new(
+  take ids: Grid<RegionId>,
+  take regions: List<RegionState>,
+  take forbidden: Set<(Int, Int)>,
+) -> Canvas {
+  Canvas { ids, regions, forbidden }
 }
 
 pub fn Canvas.double(edit self) {
@@ -41,12 +48,40 @@ pub fn Canvas.try_adopt(edit self, cell: Cell, neighbor: Cell) -> Bool {
 
   (loser, winner) = (@ids.at(cell), @ids.at(neighbor))
   if not @regions[loser].can_grow_by(-1) or not @regions[winner].can_grow_by(1) { return false }
-  if not keeps_layout(@ring(cell), @regions[loser].label, @regions[winner].label) { return false }
+
+  (current, proposed) = (@regions[loser].label, @regions[winner].label)
+  if not keeps_layout(@ring(cell), current, proposed) { return false }
+  if @forbidden_neighbor(cell, proposed) is not none { return false }
 
   @ids.set(cell, winner)
   @regions[loser].area -= 1
   @regions[winner].area += 1
   true
+}
+
+// Returns the first two cells that share an edge though their labels may not touch.
+pub fn Canvas.forbidden_contact(self) -> (Cell, Cell)? {
+  for y in 0..@ids.height {
+    for x in 0..@ids.width {
+      cell = Cell { x, y }
+      if @forbidden_neighbor(cell, @label_at(cell)) is some(neighbor) { return (cell, neighbor) }
+    }
+  }
+
+  none
+}
+
+// Returns a neighbor of the cell that `label` may not touch.
+fn Canvas.forbidden_neighbor(self, cell: Cell, label: Int) -> Cell? {
+  for neighbor in cell.neighbors() {
+    if @forbids(label, @label_at(neighbor)) { return neighbor }
+  }
+
+  none
+}
+
+fn Canvas.forbids(self, a: Int, b: Int) -> Bool {
+  a != b and (@forbidden.has((a, b)) or @forbidden.has((b, a)))
 }
 
 pub fn Canvas.ring(self, cell: Cell) -> Ring {

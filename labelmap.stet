@@ -25,6 +25,8 @@ pub data Options<Label: Key + Copy + Owned> {
   // How hard each label pushes into its neighbors. Only ratios matter. A label that's left out has
   // a weight of 1, and one with a weight of 0 never gains a cell.
   weights: Map<Label, F64> = Map(),
+  // Pairs of labels that may not share an edge. The order within a pair doesn't matter.
+  keep_apart: List<(Label, Label)> = [],
   // From 0 for rounded borders to 1 for ragged ones.
   roughness: F64 = 0.5,
   // The range for each region whose label isn't in `area_by_label`.
@@ -54,6 +56,8 @@ pub type EnlargeError =
   | bad_weight(F64)
   | bad_roughness(F64)
   | bad_area_range(AreaRange)
+  | kept_apart_from_itself
+  | already_touching(Cell, Cell)
 
 EnlargeError is Shown {
   fn text(self) -> Text {
@@ -64,6 +68,10 @@ EnlargeError is Shown {
       :bad_roughness(roughness) => "a roughness of {roughness} isn't between 0 and 1"
       :bad_area_range(range) => "an area range of {range.min_percent}% to {range.max_percent}% "
         + "is negative or leaves out 100%"
+      :kept_apart_from_itself => "a label can't be kept apart from itself"
+      :already_touching(a, b) =>
+        "the painted cells ({a.x}, {a.y}) and ({b.x}, {b.y}) share an edge, "
+          + "but their labels are to be kept apart"
     }
   }
 }
@@ -93,7 +101,9 @@ pub fn enlarge<Label: Key + Copy + Owned>(
     range: options.area_by_label.get(labels[id]) else options.area,
   })
 
-  var canvas = Canvas(found.ids, states)
+  var canvas = Canvas(found.ids, states, number_pairs(options.keep_apart, label_ids))
+  if canvas.forbidden_contact() is some((a, b)) { fail :already_touching(a, b) }
+
   weights = label_ids.keys().map(label => options.weights.get(label) else 1.0)
   style = Style { roughness: options.roughness, weights }
   for _ in 0..doublings {
@@ -125,6 +135,7 @@ fn Options.check(self) fails EnlargeError {
     if not weight.is_finite() or weight < 0.0 { fail :bad_weight(weight) }
   }
 
+  if @keep_apart.any(((a, b)) => a == b) { fail :kept_apart_from_itself }
   if not (0.0 <= @roughness <= 1.0) { fail :bad_roughness(@roughness) }
   for range in @area_by_label.values() + [@area] {
     if not range.is_valid() { fail :bad_area_range(range) }
@@ -139,4 +150,17 @@ fn number_labels<Label: Key + Copy + Owned>(labels: [Label]) -> Map<Label, Label
   }
 
   ids
+}
+
+// A pair is left out if the map lacks one of its labels, since it can never come to touch.
+fn number_pairs<Label: Key + Copy + Owned>(
+  pairs: [(Label, Label)],
+  ids: Map<Label, LabelId>,
+) -> Set<(Int, Int)> {
+  var numbered = Set<(Int, Int)>()
+  for (a, b) in pairs {
+    if ids.has(a) and ids.has(b) { numbered.add((ids[a], ids[b])) }
+  }
+
+  numbered
 }

@@ -189,3 +189,53 @@ test "a weight that's negative or isn't finite is refused" {
   weight = each(-1.0, F64.infinity(), 0.0 / 0.0)
   expect enlarge_text(coast, 1, weighted(1.0, weight)) fails :bad_weight(_)
 }
+
+test "labels that meet at a corner can become neighbors, unless they're kept apart" {
+  painted = Grid<Char>.of_rows([['~', '.'], ['T', '^']])
+  pair = each(('~', '^'), ('^', '~'))
+  var touches = 0
+  for seed in 0..20 {
+    var rng = random.new(seed)
+    free = labelmap.enlarge(painted, 3, edit rng)
+    if survey.borders(free.labels.rows).has(pair) { touches += 1 }
+
+    rng = random.new(seed)
+    apart = labelmap.enlarge(painted, 3, edit rng, Options { keep_apart: [pair] })
+    expect not survey.borders(apart.labels.rows).has(pair)
+  }
+
+  expect touches > 0
+}
+
+test "no new labels touch if all that don't are kept apart" (seed: u64) {
+  var rng = random.new(seed)
+  painted = Grid.of_rows(List.filled_by(4, _ => List.filled_by(4, _ => rng.below(10))))
+  touching = survey.borders(painted.rows)
+  keep_apart = List
+    .filled_by(100, n => (n / 10, n % 10))
+    .filter(pair => pair.0 < pair.1 and not touching.has(pair))
+  options = Options { ..random_options(edit rng), keep_apart }
+  expect survey.borders(labelmap.enlarge(painted, 2, edit rng, options).labels.rows) == touching
+}
+
+test "a painting in which forbidden labels share an edge is refused" {
+  options = Options<Char> { keep_apart: [each(('~', '^'), ('^', '~'))] }
+  expect enlarge_text("..~\n..^", each(0, 2), options) fails :already_touching(
+    Cell { x: 2, y: 0 },
+    Cell { x: 2, y: 1 },
+  )
+}
+
+test "a label can't be kept apart from itself" {
+  expect enlarge_text("~.", 1, Options { keep_apart: [('~', '~')] }) fails :kept_apart_from_itself
+}
+
+test "options for labels that aren't on the map change nothing" {
+  options = Options {
+    weights: Map.of_pairs([('?', 9.0)]),
+    keep_apart: [('?', '~')],
+    area_by_label: Map.of_pairs([('?', AreaRange { min_percent: 100, max_percent: 100 })]),
+  }
+
+  expect enlarge_text(island, 2, options) == enlarge_text(island, 2)
+}
