@@ -53,6 +53,17 @@ pub fn parse(text: Str) -> Grid<Char> fails GridError {
   Grid.of_rows(text.lines().map(line => line.char_list()))
 }
 
+// Writes a grid as `parse` reads it, with no line break after the last row.
+pub fn to_text(grid: Grid<Char>) -> Text {
+  var text = ""
+  for y, row in grid.rows {
+    if y > 0 { text.push('\n') }
+    for label in row { text.push_char(label) }
+  }
+
+  text
+}
+
 pub fn Grid.has(self, cell: Cell) -> Bool { 0 <= cell.x < @width and 0 <= cell.y < @height }
 
 pub fn Grid.at(self, cell: Cell) -> T {

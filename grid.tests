@@ -20,3 +20,4 @@ test "a grid is a rectangle with at least one cell" {
 
 expect parse("ab\ncd").doubled() == parse("aabb\naabb\nccdd\nccdd")
 expect parse("AB\nCD").map(letter => letter.lower_ascii()) == parse("ab\ncd")
+expect to_text(parse("a≈\ncd\n")) == "a≈\ncd"

@@ -79,6 +79,9 @@ EnlargeError is Shown {
 // Reads a grid that has a line for each row, and a character for each cell.
 pub fn parse(text: Str) -> Grid<Char> fails GridError { grid.parse(text) }
 
+// Writes a grid as `parse` reads it, with no line break after the last row.
+pub fn to_text(labels: Grid<Char>) -> Text { grid.to_text(labels) }
+
 // Doubles a map's width and height `doublings` times, and reshapes its borders each time. From the
 // same random numbers, fewer doublings give an earlier stage of the same map.
 pub fn enlarge<Label: Key + Copy + Owned>(

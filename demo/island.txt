@@ -1,0 +1,10 @@
+~~~~~~~~~~~~~~~~
+~~...TTT~~~~~.~~
+~..~.TTTT.~~~~~~
+~....TT^^...~TT~
+~~.~~~T^^.~..TT~
+~~.~.~TT..~~~.~~
+~~.~~~~~..~~~~~~
+~...T.~~~.~~.~~~
+~~.TT.~.~~~~~.~~
+~~~~~~~~~~~~~~~~

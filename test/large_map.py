@@ -1,0 +1,33 @@
+#!/usr/bin/env python3
+"""Runs the built demo at a real size, and counts the regions in what it prints."""
+import subprocess
+import tempfile
+from collections import Counter
+from pathlib import Path
+
+
+def region_counts(rows):
+    unseen = {(x, y): label for y, row in enumerate(rows) for x, label in enumerate(row)}
+    counts = Counter()
+    while unseen:
+        start, label = unseen.popitem()
+        counts[label] += 1
+        pending = [start]
+        while pending:
+            x, y = pending.pop()
+            for neighbor in [(x - 1, y), (x + 1, y), (x, y - 1), (x, y + 1)]:
+                if unseen.get(neighbor) == label:
+                    del unseen[neighbor]
+                    pending.append(neighbor)
+    return counts
+
+
+with tempfile.TemporaryDirectory() as folder:
+    demo = Path(folder) / "demo"
+    subprocess.run(["stet", "build", "demo/main.stet", "-o", demo], check=True)
+    painted = region_counts(Path("demo/island.txt").read_text().split())
+    for roughness in ["0", "0.5", "1"]:
+        command = [demo, "demo/island.txt", "--doublings", "6", "--roughness", roughness]
+        rows = subprocess.check_output(command, text=True).split()
+        assert (len(rows[0]), len(rows)) == (1024, 640)
+        assert region_counts(rows) == painted, f"the regions changed at roughness {roughness}"
