@@ -11,8 +11,8 @@ import ./regions { RegionId }
 pub data Style { roughness: F64, weights: List<F64> }
 
 // How much each surrounding cell multiplies the odds of its own label. It runs from 8 for the
-// smoothest map to 1 for the roughest, on a curve that was chosen by eye.
-fn Style.cohesion(self) -> F64 { 1.0 + 7.0 * (1.0 - @roughness).powi(3) }
+// smoothest map to about 1.1 for the roughest, on a curve that was chosen by eye.
+fn Style.cohesion(self) -> F64 { 8.0 / (1.0 + 6.0 * @roughness) }
 
 // A cell that may change at this scale. It may only join one of the regions that were beside it
 // just after the doubling, so that a region can't creep along a border and stray from its place.
