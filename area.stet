@@ -5,7 +5,13 @@ pub data AreaRange { min_percent: Int, max_percent: Int }
 // Every region starts at 100 percent, so no map could satisfy a range that leaves that out.
 pub fn AreaRange.is_valid(self) -> Bool { 0 <= @min_percent <= 100 <= @max_percent }
 
+pub spec fn is_within(range: AreaRange, area: Int, nominal_area: Int) -> Bool {
+  nominal_area * range.min_percent <= area * 100 <= nominal_area * range.max_percent
+}
+
 pub fn AreaRange.allows(self, area: Int, nominal_area: Int) -> Bool {
+  claim result == is_within(self, area, nominal_area)
+
   nominal = i128(nominal_area)
   nominal * @min_percent <= i128(area) * 100 <= nominal * @max_percent
 }

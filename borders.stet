@@ -19,13 +19,19 @@ fn Style.cohesion(self) -> F64 { 8.0 / (1.0 + 6.0 * @roughness) }
 type LooseCell { cell: Cell, candidates: [RegionId; 3] }
 
 pub fn reshape(edit canvas: Canvas, style: Style, edit rng: random.Rng) {
+  claim canvas.has_rules_of(old canvas, 1)
+
   var cells = loose_cells(canvas.ids, edit rng)
 
   // The first pass is pure noise, which breaks up straight lines, and the others smooth it.
   for cohesion in [1.0, style.cohesion(), style.cohesion()] {
+    invariant canvas.has_rules_of(old canvas, 1)
+
     // In a fixed order, the top of a region would use up all the area that it may gain or lose.
     rng.shuffle(edit cells)
     for loose in cells {
+      invariant canvas.has_rules_of(old canvas, 1)
+
       rival = loose.pick_rival(canvas.ids, edit rng) else continue
       if rng.chance(style.chance_to_adopt(canvas, loose.cell, rival, cohesion)) {
         _ = canvas.try_adopt(loose.cell, rival)

@@ -1,9 +1,11 @@
 // The map while it's being enlarged. It can only be changed by `double` and `try_adopt`, which keep
 // the package's rules whatever is asked of them.
 
-import ./area { AreaRange }
+part proofs/areas
+
+import ./area { AreaRange, is_within }
 import ./grid { Cell, Grid }
-import ./regions { RegionId }
+import ./regions { RegionId, area_of }
 import ./ring { Ring, keeps_layout }
 
 // The caller's labels are numbered from 0.
@@ -16,14 +18,39 @@ const beyond_bottom = -2
 const beyond_left = -3
 const beyond_right = -4
 
-pub data RegionState { label: LabelId, area: Int, nominal_area: Int, range: AreaRange }
+pub type RegionState {
+  pub readonly label: LabelId,
+  pub readonly area: Int,
+  pub readonly nominal_area: Int,
+  pub readonly range: AreaRange,
+}
+  claim is_within(@range, @area, @nominal_area)
 
-fn RegionState.can_grow_by(self, cells: Int) -> Bool { @range.allows(@area + cells, @nominal_area) }
+pub fn RegionState.new(label: LabelId, area: Size, range: AreaRange) -> RegionState {
+  require range.is_valid()
+
+  RegionState { label, area, nominal_area: area, range }
+}
+
+fn RegionState.doubled(self) -> RegionState {
+  RegionState { ..self, area: 4 * @area, nominal_area: 4 * @nominal_area }
+}
+
+// Returns none if the area would leave its range.
+fn RegionState.grown_by(self, cells: Int) -> RegionState? {
+  area = @area + cells
+  if @range.allows(area, @nominal_area) { RegionState { ..self, area } } else { none }
+}
 
 pub type Canvas {
   pub readonly ids: Grid<RegionId>,  // Each cell's region, as a position in `regions`.
   pub readonly regions: List<RegionState>,
   forbidden: Set<(Int, Int)>,  // Pairs of labels that may not touch, in either order.
+}
+  claim has_true_areas(@ids, @regions)
+
+pub spec fn has_true_areas(ids: Grid<RegionId>, regions: [RegionState]) -> Bool {
+  every id, region in regions { region.area == area_of(ids, id) }
 }
 
 pub fn Canvas.new(
@@ -31,31 +58,50 @@ pub fn Canvas.new(
   take regions: List<RegionState>,
   take forbidden: Set<(Int, Int)>,
 ) -> Canvas {
+  proved require has_true_areas(ids, regions)
+
   Canvas { ids, regions, forbidden }
 }
 
+// Whether this canvas keeps the same rules as an earlier one, with areas `growth` times as large.
+pub spec fn Canvas.has_rules_of(self, earlier: Canvas, growth: Int) -> Bool {
+  identical(@forbidden, earlier.forbidden)
+    and @regions.size == earlier.regions.size
+    and every id, region in @regions {
+      region.label == earlier.regions[id].label
+        and region.range == earlier.regions[id].range
+        and region.nominal_area == earlier.regions[id].nominal_area * growth
+    }
+}
+
 pub fn Canvas.double(edit self) {
+  claim @has_rules_of(old self, 4)
+
+  spec before = @ids
   @ids = @ids.doubled()
-  for edit region in @regions {
-    region.area *= 4
-    region.nominal_area *= 4
+  prove every id in 0..@regions.size { area_of(@ids, id) == 4 * area_of(before, id) } by {
+    doubling_quadruples_area(before, @ids, id)
   }
+
+  @regions = @regions.map(region => region.doubled())
 }
 
 // Moves a cell into its neighbor's region, unless that would break a rule. Returns whether it did.
 pub fn Canvas.try_adopt(edit self, cell: Cell, neighbor: Cell) -> Bool {
   require @ids.has(cell), @ids.has(neighbor), cell.is_next_to(neighbor)
+  claim @has_rules_of(old self, 1)
 
   (loser, winner) = (@ids.at(cell), @ids.at(neighbor))
-  if not @regions[loser].can_grow_by(-1) or not @regions[winner].can_grow_by(1) { return false }
+  shrunk = @regions[loser].grown_by(-1) else return false
+  grown = @regions[winner].grown_by(1) else return false
 
   (current, proposed) = (@regions[loser].label, @regions[winner].label)
   if not keeps_layout(@ring(cell), current, proposed) { return false }
   if @forbidden_neighbor(cell, proposed) is not none { return false }
 
   @ids.set(cell, winner)
-  @regions[loser].area -= 1
-  @regions[winner].area += 1
+  @regions[loser] = shrunk
+  @regions[winner] = grown
   true
 }
 

@@ -11,7 +11,7 @@ fn doubled_canvas(rows: List<List<Int>>, range: AreaRange = any_area) -> Canvas 
   areas = found.areas()
   states = List.filled_by(areas.size, id => {
     label = painted.at(found.first_cells[id])
-    RegionState { label, area: areas[id], nominal_area: areas[id], range }
+    RegionState(label, areas[id], range)
   })
 
   var canvas = Canvas(found.ids, states, Set())

@@ -87,8 +87,16 @@ pub fn Grid.map<T: Copy + Owned, U: Copy + Owned>(self, convert: fn(T) -> U) -> 
   Grid { width: @width, height: @height, rows: @rows.map(row => row.map(convert)) }
 }
 
+pub spec fn Grid.is_double_of(self, half: Grid<T>) -> Bool {
+  @width == 2 * half.width and @height == 2 * half.height and every y in 0..@height {
+    every x in 0..@width { identical(@rows[y][x], half.rows[y / 2][x / 2]) }
+  }
+}
+
 // Returns a grid in which each cell has become a block of two by two.
 pub fn Grid.doubled(self) -> Grid<T> {
+  claim result.is_double_of(self)
+
   (width, height) = (2 * @width, 2 * @height)
   rows = List.filled_by(height, y => List.filled_by(width, x => @rows[y / 2][x / 2]))
   Grid { width, height, rows }

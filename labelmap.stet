@@ -6,13 +6,15 @@
 
 pub module
 
+part promises
+
 import random
 
-import ./area
+import ./area { is_within }
 import ./borders { Style }
 import ./canvas { Canvas, LabelId, RegionState }
 import ./grid
-import ./regions { Regions, max_cells }
+import ./regions { area_of, max_cells }
 
 pub type AreaRange = area.AreaRange
 pub type Cell = grid.Cell
@@ -90,6 +92,8 @@ pub fn enlarge<Label: Key + Copy + Owned>(
   edit rng: random.Rng,
   options: Options<Label> = Options {},
 ) -> Enlarged<Label> fails EnlargeError {
+  claim if succeeds { result.keeps_areas(options, 4.power(doublings)) }
+
   check_size(painted.width * painted.height, doublings)
   options.check()
 
@@ -97,22 +101,15 @@ pub fn enlarge<Label: Key + Copy + Owned>(
   labels = found.first_cells.map(cell => painted.at(cell))
   painted_areas = found.areas()
   label_ids = number_labels(labels)
-  states = List.filled_by(labels.size, id => RegionState {
-    label: label_ids[labels[id]],
-    area: painted_areas[id],
-    nominal_area: painted_areas[id],
-    range: options.area_by_label.get(labels[id]) else options.area,
+  states = List.filled_by(labels.size, id => {
+    RegionState(label_ids[labels[id]], painted_areas[id], options.area_range(labels[id]))
   })
 
   var canvas = Canvas(found.ids, states, number_pairs(options.keep_apart, label_ids))
   if canvas.forbidden_contact() is some((a, b)) { fail :already_touching(a, b) }
 
   weights = label_ids.keys().map(label => options.weights.get(label) else 1.0)
-  style = Style { roughness: options.roughness, weights }
-  for _ in 0..doublings {
-    canvas.double()
-    borders.reshape(edit canvas, style, edit rng)
-  }
+  grow(edit canvas, doublings, Style { roughness: options.roughness, weights }, edit rng)
 
   Enlarged {
     labels: canvas.ids.map(id => labels[id]),
@@ -127,11 +124,24 @@ pub fn enlarge<Label: Key + Copy + Owned>(
   }
 }
 
+fn grow(edit canvas: Canvas, doublings: Size, style: Style, edit rng: random.Rng) {
+  claim canvas.has_rules_of(old canvas, 4.power(doublings))
+
+  for done in 0..doublings {
+    invariant canvas.has_rules_of(old canvas, 4.power(done))
+
+    canvas.double()
+    borders.reshape(edit canvas, style, edit rng)
+  }
+}
+
 fn check_size(painted_cells: Int, doublings: Int) fails EnlargeError {
   if doublings < 0 { fail :negative_doublings }
   growth = 4.checked_pow(doublings) else fail :too_large
   if painted_cells > max_cells / growth { fail :too_large }
 }
+
+fn Options.area_range(self, label: Label) -> AreaRange { @area_by_label.get(label) else @area }
 
 fn Options.check(self) fails EnlargeError {
   for _, weight in @weights {

@@ -13,6 +13,10 @@ pub const max_cells = 0xffff_ffff
 // `ids` has each cell's region. Regions are numbered in the reading order of their first cells.
 pub data Regions { ids: Grid<RegionId>, first_cells: List<Cell> }
 
+pub spec fn area_of(ids: Grid<RegionId>, id: Int) -> Int {
+  ids.rows.sum(row => row.count(each => each == id))
+}
+
 pub fn find<Label: Equal + Copy + Owned>(labels: Grid<Label>) -> Regions {
   var ids = labels.map(_ => unassigned), first_cells = List<Cell>()
   for y in 0..labels.height {
@@ -51,9 +55,21 @@ fn flood<Label: Equal + Copy + Owned>(
 
 // Counts the cells of each region.
 pub fn Regions.areas(self) -> List<Int> {
+  claim result.size == @first_cells.size
+  claim every id, area in result { area == area_of(@ids, id) }
+
   var areas = List.filled(@first_cells.size, 0)
-  for row in @ids.rows {
-    for id in row { areas[id] += 1 }
+  for y, row in @ids.rows {
+    invariant every id, area in areas {
+      area == @ids.rows[..y].sum(done => done.count(each => each == id))
+    }
+
+    spec above = areas
+    for x, found in row {
+      invariant every id, area in areas { area == above[id] + row[..x].count(each => each == id) }
+
+      areas[found] += 1
+    }
   }
 
   areas
