@@ -1,15 +1,25 @@
 // The map while it's being enlarged. It can only be changed by `double` and `try_adopt`, which keep
 // the package's rules whatever is asked of them.
 
-part proofs/areas
+part proofs/doubling
 
 import ./area { AreaRange, is_within }
 import ./grid { Cell, Grid }
-import ./regions { RegionId, area_of }
+import ./regions { RegionId, area_of, has_only_ids_below }
 import ./ring { Ring, keeps_layout }
 
 // The caller's labels are numbered from 0.
 pub type LabelId = Size
+
+pub type LabelPairs = Set<(Int, Int)>
+
+// The order within a pair doesn't matter.
+pub fn forbids(pairs: LabelPairs, a: Int, b: Int) -> Bool {
+  a != b and (pairs.has((a, b)) or pairs.has((b, a)))
+}
+
+// Two painted cells share an edge, though their labels may not touch.
+pub data ForbiddenContact { cell: Cell, neighbor: Cell }
 
 // What's beyond each side of the map counts as a label of its own. A region's borders are kept, so
 // one that reaches a side goes on reaching it.
@@ -45,9 +55,29 @@ fn RegionState.grown_by(self, cells: Int) -> RegionState? {
 pub type Canvas {
   pub readonly ids: Grid<RegionId>,  // Each cell's region, as a position in `regions`.
   pub readonly regions: List<RegionState>,
-  forbidden: Set<(Int, Int)>,  // Pairs of labels that may not touch, in either order.
+  pub readonly forbidden: LabelPairs,
 }
+  claim has_only_ids_below(@ids, @regions.size)
   claim has_true_areas(@ids, @regions)
+  claim has_no_forbidden_contact(@ids, @regions, @forbidden)
+
+pub spec fn label_of(regions: [RegionState], id: RegionId) -> Int {
+  if id < regions.size { regions[id].label } else { -1 }
+}
+
+pub spec fn has_no_forbidden_contact(
+  ids: Grid<RegionId>,
+  regions: [RegionState],
+  forbidden: LabelPairs,
+) -> Bool {
+  every a: Cell {
+    every b: Cell {
+      if ids.has(a) and ids.has(b) and a.is_next_to(b) {
+        not forbids(forbidden, label_of(regions, ids.at(a)), label_of(regions, ids.at(b)))
+      }
+    }
+  }
+}
 
 pub spec fn has_true_areas(ids: Grid<RegionId>, regions: [RegionState]) -> Bool {
   every id, region in regions { region.area == area_of(ids, id) }
@@ -56,11 +86,45 @@ pub spec fn has_true_areas(ids: Grid<RegionId>, regions: [RegionState]) -> Bool 
 pub fn Canvas.new(
   take ids: Grid<RegionId>,
   take regions: List<RegionState>,
-  take forbidden: Set<(Int, Int)>,
-) -> Canvas {
+  take forbidden: LabelPairs,
+) -> Canvas fails ForbiddenContact {
+  proved require has_only_ids_below(ids, regions.size)
   proved require has_true_areas(ids, regions)
+  claim if succeeds {
+    identical((result.ids, result.regions, result.forbidden), old (ids, regions, forbidden))
+  }
 
-  Canvas { ids, regions, forbidden }
+  unchecked = Canvas { ids, regions, forbidden: Set() }
+  unchecked.check_contacts(forbidden)
+  Canvas { ..unchecked, forbidden }
+}
+
+fn Canvas.check_contacts(self, forbidden: LabelPairs) fails ForbiddenContact {
+  claim succeeds == has_no_forbidden_contact(@ids, @regions, forbidden)
+
+  for y in 0..@ids.height {
+    invariant @is_clear_before(0, y, forbidden)
+
+    for x in 0..@ids.width {
+      invariant @is_clear_before(x, y, forbidden)
+
+      cell = Cell { x, y }
+      if @forbidden_neighbor(cell, @label_at(cell), forbidden) is some(neighbor) {
+        fail ForbiddenContact { cell, neighbor }
+      }
+    }
+  }
+}
+
+// No cell that comes before (x, y) in reading order has a forbidden neighbor.
+spec fn Canvas.is_clear_before(self, x: Int, y: Int, forbidden: LabelPairs) -> Bool {
+  every a: Cell {
+    every b: Cell {
+      if a.comes_before(x, y) and @ids.has(a) and @ids.has(b) and a.is_next_to(b) {
+        not forbids(forbidden, label_of(@regions, @ids.at(a)), label_of(@regions, @ids.at(b)))
+      }
+    }
+  }
 }
 
 // Whether this canvas keeps the same rules as an earlier one, with areas `growth` times as large.
@@ -79,6 +143,7 @@ pub fn Canvas.double(edit self) {
 
   spec before = @ids
   @ids = @ids.doubled()
+  proof doubling_keeps_neighbors(before, @ids)
   prove every id in 0..@regions.size { area_of(@ids, id) == 4 * area_of(before, id) } by {
     doubling_quadruples_area(before, @ids, id)
   }
@@ -97,7 +162,7 @@ pub fn Canvas.try_adopt(edit self, cell: Cell, neighbor: Cell) -> Bool {
 
   (current, proposed) = (@regions[loser].label, @regions[winner].label)
   if not keeps_layout(@ring(cell), current, proposed) { return false }
-  if @forbidden_neighbor(cell, proposed) is not none { return false }
+  if @forbidden_neighbor(cell, proposed, @forbidden) is not none { return false }
 
   @ids.set(cell, winner)
   @regions[loser] = shrunk
@@ -105,29 +170,23 @@ pub fn Canvas.try_adopt(edit self, cell: Cell, neighbor: Cell) -> Bool {
   true
 }
 
-// Returns the first two cells that share an edge though their labels may not touch.
-pub fn Canvas.forbidden_contact(self) -> (Cell, Cell)? {
-  for y in 0..@ids.height {
-    for x in 0..@ids.width {
-      cell = Cell { x, y }
-      if @forbidden_neighbor(cell, @label_at(cell)) is some(neighbor) { return (cell, neighbor) }
+// Returns a neighbor of the cell that `label` may not touch.
+fn Canvas.forbidden_neighbor(self, cell: Cell, label: Int, forbidden: LabelPairs) -> Cell? {
+  claim if result is some(found) {
+    @ids.has(found) and cell.is_next_to(found) and forbids(forbidden, label, @label_at(found))
+  } else {
+    every other: Cell {
+      not (@ids.has(other)
+        and cell.is_next_to(other)
+        and forbids(forbidden, label, @label_at(other)))
     }
   }
 
-  none
-}
-
-// Returns a neighbor of the cell that `label` may not touch.
-fn Canvas.forbidden_neighbor(self, cell: Cell, label: Int) -> Cell? {
   for neighbor in cell.neighbors() {
-    if @forbids(label, @label_at(neighbor)) { return neighbor }
+    if @ids.has(neighbor) and forbids(forbidden, label, @label_at(neighbor)) { return neighbor }
   }
 
   none
-}
-
-fn Canvas.forbids(self, a: Int, b: Int) -> Bool {
-  a != b and (@forbidden.has((a, b)) or @forbidden.has((b, a)))
 }
 
 pub fn Canvas.ring(self, cell: Cell) -> Ring {

@@ -18,6 +18,12 @@ pub fn Cell.is_next_to(self, other: Cell) -> Bool {
   (i128(@x) - other.x).abs() + (i128(@y) - other.y).abs() == 1
 }
 
+// The cell that this one came from when the grid was doubled.
+pub spec fn Cell.parent(self) -> Cell { Cell { x: @x / 2, y: @y / 2 } }
+
+// Whether this cell is earlier than (x, y) in reading order.
+pub spec fn Cell.comes_before(self, x: Int, y: Int) -> Bool { @y < y or (@y == y and @x < x) }
+
 // A rectangle of at least one cell. Its rows run from top to bottom.
 pub type Grid<T: Copy + Owned> {
   pub readonly width: Size,
@@ -85,6 +91,10 @@ pub fn Grid.set(edit self, cell: Cell, take value: T) {
 
 pub fn Grid.map<T: Copy + Owned, U: Copy + Owned>(self, convert: fn(T) -> U) -> Grid<U> {
   Grid { width: @width, height: @height, rows: @rows.map(row => row.map(convert)) }
+}
+
+pub spec fn Grid.has_shape_of<T: Copy + Owned, U: Copy + Owned>(self, other: Grid<U>) -> Bool {
+  @width == other.width and @height == other.height
 }
 
 pub spec fn Grid.is_double_of(self, half: Grid<T>) -> Bool {

@@ -12,7 +12,7 @@ import random
 
 import ./area { is_within }
 import ./borders { Style }
-import ./canvas { Canvas, LabelId, RegionState }
+import ./canvas { Canvas, LabelId, LabelPairs, RegionState }
 import ./grid
 import ./regions { area_of, max_cells }
 
@@ -92,6 +92,7 @@ pub fn enlarge<Label: Key + Copy + Owned>(
   edit rng: random.Rng,
   options: Options<Label> = Options {},
 ) -> Enlarged<Label> fails EnlargeError {
+  claim if succeeds { are_kept_apart(result.labels, options.keep_apart) }
   claim if succeeds { result.keeps_areas(options, 4.power(doublings)) }
 
   check_size(painted.width * painted.height, doublings)
@@ -105,8 +106,13 @@ pub fn enlarge<Label: Key + Copy + Owned>(
     RegionState(label_ids[labels[id]], painted_areas[id], options.area_range(labels[id]))
   })
 
-  var canvas = Canvas(found.ids, states, number_pairs(options.keep_apart, label_ids))
-  if canvas.forbidden_contact() is some((a, b)) { fail :already_touching(a, b) }
+  var canvas = Canvas(
+    found.ids,
+    states,
+    number_pairs(options.keep_apart, label_ids),
+  ) catch contact {
+    fail :already_touching(contact.cell, contact.neighbor)
+  }
 
   weights = label_ids.keys().map(label => options.weights.get(label) else 1.0)
   grow(edit canvas, doublings, Style { roughness: options.roughness, weights }, edit rng)
@@ -157,20 +163,36 @@ fn Options.check(self) fails EnlargeError {
 
 // Numbers the different labels in the order that they first appear.
 fn number_labels<Label: Key + Copy + Owned>(labels: [Label]) -> Map<Label, LabelId> {
+  claim every label in labels { result.has(label) }
+  claim are_distinct(result)
+
   var ids = Map<Label, LabelId>()
   for label in labels {
+    invariant are_distinct(ids)
+    invariant every _, id in ids { id < ids.size }
+
     if not ids.has(label) { ids[label] = ids.size }
   }
 
   ids
 }
 
+spec fn are_distinct<Label: Key + Copy + Owned>(ids: Map<Label, LabelId>) -> Bool {
+  every a, a_id in ids {
+    every b, b_id in ids { a == b or a_id != b_id }
+  }
+}
+
 // A pair is left out if the map lacks one of its labels, since it can never come to touch.
 fn number_pairs<Label: Key + Copy + Owned>(
   pairs: [(Label, Label)],
   ids: Map<Label, LabelId>,
-) -> Set<(Int, Int)> {
-  var numbered = Set<(Int, Int)>()
+) -> LabelPairs {
+  claim every (a, b) in pairs {
+    if ids.has(a) and ids.has(b) { result.has((ids[a], ids[b])) }
+  }
+
+  var numbered: LabelPairs = Set()
   for (a, b) in pairs {
     if ids.has(a) and ids.has(b) { numbered.add((ids[a], ids[b])) }
   }

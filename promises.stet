@@ -19,3 +19,17 @@ pub spec fn Enlarged.keeps_areas<Label: Key + Copy + Owned>(
       )
   }
 }
+
+// No two cells that share an edge have labels that make one of the pairs.
+pub spec fn are_kept_apart<Label: Key + Copy + Owned>(
+  labels: Grid<Label>,
+  pairs: [(Label, Label)],
+) -> Bool {
+  every a: Cell {
+    every b: Cell {
+      if labels.has(a) and labels.has(b) and (a.x - b.x).abs() + (a.y - b.y).abs() == 1 {
+        not pairs.has((labels.at(a), labels.at(b)))
+      }
+    }
+  }
+}

@@ -1,6 +1,23 @@
-// Lemmas on how doubling changes a region's area.
+// Lemmas on how doubling changes regions.
 
 part of canvas
+
+proof fn doubling_keeps_neighbors(before: Grid<RegionId>, after: Grid<RegionId>) {
+  require after.is_double_of(before)
+  claim every cell: Cell {
+    if after.has(cell) {
+      before.has(cell.parent()) and after.at(cell) == before.at(cell.parent())
+    }
+  }
+
+  claim every a: Cell {
+    every b: Cell {
+      if after.has(a) and after.has(b) and a.is_next_to(b) {
+        a.parent() == b.parent() or a.parent().is_next_to(b.parent())
+      }
+    }
+  }
+}
 
 proof fn doubling_quadruples_area(before: Grid<RegionId>, after: Grid<RegionId>, id: Int) {
   require after.is_double_of(before)
