@@ -1,12 +1,12 @@
 // The map while it's being enlarged. It can only be changed by `double` and `try_adopt`, which keep
 // the package's rules whatever is asked of them.
 
-part proofs/doubling
+part proofs/adopting, proofs/doubling
 
 import ./area { AreaRange, is_within }
 import ./grid { Cell, Grid }
 import ./regions { RegionId, area_of, has_only_ids_below }
-import ./ring { Ring, keeps_layout }
+import ./ring { Ring, is_connected_around, keeps_layout }
 
 // The caller's labels are numbered from 0.
 pub type LabelId = Size
@@ -58,11 +58,22 @@ pub type Canvas {
   pub readonly forbidden: LabelPairs,
 }
   claim has_only_ids_below(@ids, @regions.size)
+  claim has_no_joined_regions(@ids, @regions)
   claim has_true_areas(@ids, @regions)
   claim has_no_forbidden_contact(@ids, @regions, @forbidden)
 
 pub spec fn label_of(regions: [RegionState], id: RegionId) -> Int {
   if id < regions.size { regions[id].label } else { -1 }
+}
+
+pub spec fn has_no_joined_regions(ids: Grid<RegionId>, regions: [RegionState]) -> Bool {
+  every a: Cell {
+    every b: Cell {
+      if ids.has(a) and ids.has(b) and a.is_next_to(b) and ids.at(a) != ids.at(b) {
+        label_of(regions, ids.at(a)) != label_of(regions, ids.at(b))
+      }
+    }
+  }
 }
 
 pub spec fn has_no_forbidden_contact(
@@ -89,6 +100,7 @@ pub fn Canvas.new(
   take forbidden: LabelPairs,
 ) -> Canvas fails ForbiddenContact {
   proved require has_only_ids_below(ids, regions.size)
+  proved require has_no_joined_regions(ids, regions)
   proved require has_true_areas(ids, regions)
   claim if succeeds {
     identical((result.ids, result.regions, result.forbidden), old (ids, regions, forbidden))
@@ -161,9 +173,11 @@ pub fn Canvas.try_adopt(edit self, cell: Cell, neighbor: Cell) -> Bool {
   grown = @regions[winner].grown_by(1) else return false
 
   (current, proposed) = (@regions[loser].label, @regions[winner].label)
-  if not keeps_layout(@ring(cell), current, proposed) { return false }
+  surroundings = @ring(cell)
+  if not keeps_layout(surroundings, current, proposed) { return false }
   if @forbidden_neighbor(cell, proposed, @forbidden) is not none { return false }
 
+  proof arc_is_one_region(@ids, @regions, cell, surroundings, proposed)
   @ids.set(cell, winner)
   @regions[loser] = shrunk
   @regions[winner] = grown
@@ -190,6 +204,9 @@ fn Canvas.forbidden_neighbor(self, cell: Cell, label: Int, forbidden: LabelPairs
 }
 
 pub fn Canvas.ring(self, cell: Cell) -> Ring {
+  require @ids.has(cell)
+  claim is_ring_of(@ids, @regions, cell, result)
+
   Cell { x, y } = cell
   [
     @label_at(Cell { x, y: y - 1 }),

@@ -93,6 +93,11 @@ pub fn Grid.map<T: Copy + Owned, U: Copy + Owned>(self, convert: fn(T) -> U) -> 
   Grid { width: @width, height: @height, rows: @rows.map(row => row.map(convert)) }
 }
 
+// Whether two cells of the grid share an edge, and hold the same value.
+pub spec fn Grid.links<T: Equal + Copy + Owned>(self, a: Cell, b: Cell) -> Bool {
+  @has(a) and @has(b) and (a.x - b.x).abs() + (a.y - b.y).abs() == 1 and @at(a) == @at(b)
+}
+
 pub spec fn Grid.has_shape_of<T: Copy + Owned, U: Copy + Owned>(self, other: Grid<U>) -> Bool {
   @width == other.width and @height == other.height
 }

@@ -14,7 +14,7 @@ import ./area { is_within }
 import ./borders { Style }
 import ./canvas { Canvas, LabelId, LabelPairs, RegionState }
 import ./grid
-import ./regions { area_of, max_cells }
+import ./regions { area_of, has_separate_regions, max_cells }
 
 pub type AreaRange = area.AreaRange
 pub type Cell = grid.Cell
@@ -92,6 +92,14 @@ pub fn enlarge<Label: Key + Copy + Owned>(
   edit rng: random.Rng,
   options: Options<Label> = Options {},
 ) -> Enlarged<Label> fails EnlargeError {
+  claim if succeeds {
+    are_regions_of(painted, result.painted_region_ids, result.regions)
+  }
+
+  claim if succeeds {
+    are_regions_of(result.labels, result.region_ids, result.regions)
+  }
+
   claim if succeeds { are_kept_apart(result.labels, options.keep_apart) }
   claim if succeeds { result.keeps_areas(options, 4.power(doublings)) }
 

@@ -33,3 +33,16 @@ pub spec fn are_kept_apart<Label: Key + Copy + Owned>(
     }
   }
 }
+
+// Each cell has the label of the region that `ids` gives it, and no two regions have run together.
+pub spec fn are_regions_of<Label: Key + Copy + Owned>(
+  labels: Grid<Label>,
+  ids: Grid<RegionId>,
+  list: [Region<Label>],
+) -> Bool {
+  has_separate_regions(labels, ids) and every cell: Cell {
+    if ids.has(cell) {
+      ids.at(cell) < list.size and list[ids.at(cell)].label == labels.at(cell)
+    }
+  }
+}

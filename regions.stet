@@ -1,6 +1,8 @@
 // Finds the regions of a map. A region is all the cells of one label that can reach each other by
 // crossing edges.
 
+part proofs/flooding
+
 import ./grid { Cell, Grid }
 
 pub type RegionId = u32
@@ -19,19 +21,48 @@ pub spec fn has_only_ids_below(ids: Grid<RegionId>, count: Int) -> Bool {
   }
 }
 
+// Neighbors with the same label have the same id, so no two regions have run together.
+pub spec fn has_separate_regions<Label: Equal + Copy + Owned>(
+  labels: Grid<Label>,
+  ids: Grid<RegionId>,
+) -> Bool {
+  ids.has_shape_of(labels) and every a: Cell {
+    every b: Cell {
+      if labels.links(a, b) { ids.at(a) == ids.at(b) }
+    }
+  }
+}
+
+// Each region has its first cell, and each of its cells has that one's label.
+pub spec fn has_labels_of_first_cells<Label: Equal + Copy + Owned>(
+  labels: Grid<Label>,
+  ids: Grid<RegionId>,
+  first_cells: [Cell],
+) -> Bool {
+  (every id, first in first_cells { ids.has(first) and ids.at(first) == id }) and every cell: Cell {
+    if ids.has(cell) and ids.at(cell) < first_cells.size {
+      labels.get(cell) == labels.get(first_cells[ids.at(cell)])
+    }
+  }
+}
+
 pub spec fn area_of(ids: Grid<RegionId>, id: Int) -> Int {
   ids.rows.sum(row => row.count(each => each == id))
 }
 
 pub fn find<Label: Equal + Copy + Owned>(labels: Grid<Label>) -> Regions {
-  claim result.ids.has_shape_of(labels) and has_only_ids_below(result.ids, result.first_cells.size)
+  claim has_separate_regions(labels, result.ids)
+  claim has_labels_of_first_cells(labels, result.ids, result.first_cells)
+  claim has_only_ids_below(result.ids, result.first_cells.size)
 
   var ids = labels.map(_ => unassigned), first_cells = List<Cell>()
   for y in 0..labels.height {
-    invariant ids.has_shape_of(labels) and is_assigned_before(ids, 0, y, first_cells.size)
+    invariant has_spread(labels, ids, []) and is_assigned_before(ids, 0, y, first_cells.size)
+    invariant has_labels_of_first_cells(labels, ids, first_cells)
 
     for x in 0..labels.width {
-      invariant ids.has_shape_of(labels) and is_assigned_before(ids, x, y, first_cells.size)
+      invariant has_spread(labels, ids, []) and is_assigned_before(ids, x, y, first_cells.size)
+      invariant has_labels_of_first_cells(labels, ids, first_cells)
 
       cell = Cell { x, y }
       if ids.at(cell) != unassigned { continue }
@@ -43,24 +74,6 @@ pub fn find<Label: Equal + Copy + Owned>(labels: Grid<Label>) -> Regions {
   Regions { ids, first_cells }
 }
 
-// Only `count` ids are in use, and each cell that comes before (x, y) has one.
-spec fn is_assigned_before(ids: Grid<RegionId>, x: Int, y: Int, count: Int) -> Bool {
-  every cell: Cell {
-    if ids.has(cell) {
-      if ids.at(cell) == unassigned { not cell.comes_before(x, y) } else { ids.at(cell) < count }
-    }
-  }
-}
-
-// The only change is that some cells without an id were given this one.
-spec fn only_assigns(before: Grid<RegionId>, after: Grid<RegionId>, id: RegionId) -> Bool {
-  after.has_shape_of(before) and every cell: Cell {
-    if after.has(cell) and after.at(cell) != before.at(cell) {
-      before.at(cell) == unassigned and after.at(cell) == id
-    }
-  }
-}
-
 // Gives an id to each cell of the region that `start` is in.
 fn flood<Label: Equal + Copy + Owned>(
   labels: Grid<Label>,
@@ -69,16 +82,26 @@ fn flood<Label: Equal + Copy + Owned>(
   id: RegionId,
 ) {
   require id != unassigned, ids.has(start), ids.at(start) == unassigned
-  claim only_assigns(old ids, ids, id) and ids.at(start) == id
+  proved require has_spread(labels, ids, [])
+  claim has_spread(labels, ids, [])
+  claim is_flooded_from(labels, old ids, ids, start, id)
 
   label = labels.at(start)
   ids.set(start, id)
   var pending: List<Cell> = [start]
   while pending.pop() is some(cell) {
-    invariant only_assigns(old ids, ids, id) and ids.at(start) == id
+    invariant is_flooded_from(labels, old ids, ids, start, id)
+    invariant every each in pending { labels.get(each) == label and ids.at(each) == id }
+    invariant has_spread(labels, ids, pending)
 
-    for neighbor in cell.neighbors() {
-      invariant only_assigns(old ids, ids, id) and ids.at(start) == id
+    neighbors = cell.neighbors()
+    for side, neighbor in neighbors {
+      invariant is_flooded_from(labels, old ids, ids, start, id)
+      invariant every each in pending + [cell] { labels.get(each) == label and ids.at(each) == id }
+      invariant has_spread(labels, ids, pending + [cell])
+      invariant every done in 0..side {
+        if labels.links(cell, neighbors[done]) { ids.at(neighbors[done]) == id }
+      }
 
       if labels.get(neighbor) == label and ids.at(neighbor) == unassigned {
         ids.set(neighbor, id)

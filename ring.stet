@@ -9,8 +9,26 @@
 //     5 4 3
 pub type Ring = [Int; 8]
 
+// Any two of the center's neighbors with this label are connected one way around it or the other.
+pub spec fn is_connected_around(ring: Ring, label: Int) -> Bool {
+  every first in [0, 2, 4] {
+    every last in [2, 4, 6] {
+      if first < last and ring[first] == label and ring[last] == label {
+        (every at in 0..8 { ring[at] == label or at < first or at > last })
+          or (every at in 0..8 { ring[at] == label or first < at < last })
+      }
+    }
+  }
+}
+
 // Whether the center can change from the label `current` to `proposed`.
 pub fn keeps_layout(ring: Ring, current: Int, proposed: Int) -> Bool {
+  claim if result {
+    current != proposed
+      and is_connected_around(ring, current)
+      and is_connected_around(ring, proposed)
+  }
+
   current != proposed
     and is_one_arc(ring, current)
     and is_one_arc(ring, proposed)
@@ -20,6 +38,8 @@ pub fn keeps_layout(ring: Ring, current: Int, proposed: Int) -> Bool {
 // Whether a label's cells make one unbroken arc that shares an edge with the center. If so, they're
 // connected with or without the center, so losing it cuts nothing and gaining it joins nothing.
 fn is_one_arc(ring: Ring, label: Int) -> Bool {
+  claim if result { is_connected_around(ring, label) }
+
   var arcs = 0
   for at in 0..8 {
     if ring[at] == label and ring[(at + 1) % 8] != label { arcs += 1 }

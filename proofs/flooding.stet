@@ -1,0 +1,45 @@
+// What holds while regions are still being found.
+
+part of regions
+
+// Only `count` ids are in use, and each cell that comes before (x, y) has one.
+spec fn is_assigned_before(ids: Grid<RegionId>, x: Int, y: Int, count: Int) -> Bool {
+  count <= unassigned and every cell: Cell {
+    if ids.has(cell) {
+      if ids.at(cell) == unassigned { not cell.comes_before(x, y) } else { ids.at(cell) < count }
+    }
+  }
+}
+
+// The only change is that `start`, and other cells of its label that had no id, were given this
+// one.
+spec fn is_flooded_from<Label: Equal + Copy + Owned>(
+  labels: Grid<Label>,
+  before: Grid<RegionId>,
+  after: Grid<RegionId>,
+  start: Cell,
+  id: RegionId,
+) -> Bool {
+  after.has_shape_of(before) and after.get(start) == id and every cell: Cell {
+    if after.has(cell) and after.at(cell) != before.at(cell) {
+      before.at(cell) == unassigned
+        and after.at(cell) == id
+        and labels.get(cell) == labels.get(start)
+    }
+  }
+}
+
+// A cell with an id has passed it to each neighbor of its label, unless that's still `pending`.
+spec fn has_spread<Label: Equal + Copy + Owned>(
+  labels: Grid<Label>,
+  ids: Grid<RegionId>,
+  pending: [Cell],
+) -> Bool {
+  ids.has_shape_of(labels) and every a: Cell {
+    every b: Cell {
+      if labels.links(a, b) and ids.at(a) != unassigned and ids.at(b) != ids.at(a) {
+        ids.at(b) == unassigned and pending.has(a)
+      }
+    }
+  }
+}
