@@ -5,8 +5,9 @@ part proofs/adopting, proofs/doubling
 
 import ./area { AreaRange, is_within }
 import ./grid { Cell, Grid }
-import ./regions { RegionId, area_of, has_only_ids_below }
-import ./ring { Ring, is_connected_around, keeps_layout }
+import ./paths { are_connected, connection_laws, connections_carry_over }
+import ./regions { RegionId, area_of, has_only_ids_below, has_whole_regions }
+import ./ring { Ring, is_beside, is_connected_around, keeps_layout }
 
 // The caller's labels are numbered from 0.
 pub type LabelId = Size
@@ -34,10 +35,10 @@ pub type RegionState {
   pub readonly nominal_area: Int,
   pub readonly range: AreaRange,
 }
-  claim is_within(@range, @area, @nominal_area)
+  claim @area > 0 and is_within(@range, @area, @nominal_area)
 
 pub fn RegionState.new(label: LabelId, area: Size, range: AreaRange) -> RegionState {
-  require range.is_valid()
+  require area > 0, range.is_valid()
 
   RegionState { label, area, nominal_area: area, range }
 }
@@ -46,10 +47,10 @@ fn RegionState.doubled(self) -> RegionState {
   RegionState { ..self, area: 4 * @area, nominal_area: 4 * @nominal_area }
 }
 
-// Returns none if the area would leave its range.
+// Returns none if the region would vanish, or its area would leave its range.
 fn RegionState.grown_by(self, cells: Int) -> RegionState? {
   area = @area + cells
-  if @range.allows(area, @nominal_area) { RegionState { ..self, area } } else { none }
+  if area > 0 and @range.allows(area, @nominal_area) { RegionState { ..self, area } } else { none }
 }
 
 pub type Canvas {
@@ -59,6 +60,7 @@ pub type Canvas {
 }
   claim has_only_ids_below(@ids, @regions.size)
   claim has_no_joined_regions(@ids, @regions)
+  claim has_whole_regions(@ids)
   claim has_true_areas(@ids, @regions)
   claim has_no_forbidden_contact(@ids, @regions, @forbidden)
 
@@ -101,6 +103,7 @@ pub fn Canvas.new(
 ) -> Canvas fails ForbiddenContact {
   proved require has_only_ids_below(ids, regions.size)
   proved require has_no_joined_regions(ids, regions)
+  proved require has_whole_regions(ids)
   proved require has_true_areas(ids, regions)
   claim if succeeds {
     identical((result.ids, result.regions, result.forbidden), old (ids, regions, forbidden))
@@ -156,6 +159,7 @@ pub fn Canvas.double(edit self) {
   spec before = @ids
   @ids = @ids.doubled()
   proof doubling_keeps_neighbors(before, @ids)
+  proof doubling_cuts_nothing(before, @ids)
   prove every id in 0..@regions.size { area_of(@ids, id) == 4 * area_of(before, id) } by {
     doubling_quadruples_area(before, @ids, id)
   }
@@ -178,7 +182,9 @@ pub fn Canvas.try_adopt(edit self, cell: Cell, neighbor: Cell) -> Bool {
   if @forbidden_neighbor(cell, proposed, @forbidden) is not none { return false }
 
   proof arc_is_one_region(@ids, @regions, cell, surroundings, proposed)
+  spec before = @ids
   @ids.set(cell, winner)
+  proof adopting_cuts_nothing(before, @ids, @regions, cell, neighbor, surroundings)
   @regions[loser] = shrunk
   @regions[winner] = grown
   true

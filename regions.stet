@@ -4,6 +4,7 @@
 part proofs/flooding
 
 import ./grid { Cell, Grid }
+import ./paths { are_connected, connection_laws, connections_carry_over }
 
 pub type RegionId = u32
 
@@ -33,6 +34,17 @@ pub spec fn has_separate_regions<Label: Equal + Copy + Owned>(
   }
 }
 
+// The cells of each id are all connected, so no region has been cut.
+pub spec fn has_whole_regions(ids: Grid<RegionId>) -> Bool {
+  opaque
+
+  every a: Cell {
+    every b: Cell {
+      if ids.has(a) and ids.has(b) and ids.at(a) == ids.at(b) { are_connected(ids, a, b) }
+    }
+  }
+}
+
 // Each region has its first cell, and each of its cells has that one's label.
 pub spec fn has_labels_of_first_cells<Label: Equal + Copy + Owned>(
   labels: Grid<Label>,
@@ -51,7 +63,7 @@ pub spec fn area_of(ids: Grid<RegionId>, id: Int) -> Int {
 }
 
 pub fn find<Label: Equal + Copy + Owned>(labels: Grid<Label>) -> Regions {
-  claim has_separate_regions(labels, result.ids)
+  claim has_separate_regions(labels, result.ids) and has_whole_regions(result.ids)
   claim has_labels_of_first_cells(labels, result.ids, result.first_cells)
   claim has_only_ids_below(result.ids, result.first_cells.size)
 
@@ -59,10 +71,12 @@ pub fn find<Label: Equal + Copy + Owned>(labels: Grid<Label>) -> Regions {
   for y in 0..labels.height {
     invariant has_spread(labels, ids, []) and is_assigned_before(ids, 0, y, first_cells.size)
     invariant has_labels_of_first_cells(labels, ids, first_cells)
+    invariant is_reached_from(labels, ids, first_cells)
 
     for x in 0..labels.width {
       invariant has_spread(labels, ids, []) and is_assigned_before(ids, x, y, first_cells.size)
       invariant has_labels_of_first_cells(labels, ids, first_cells)
+      invariant is_reached_from(labels, ids, first_cells)
 
       cell = Cell { x, y }
       if ids.at(cell) != unassigned { continue }
@@ -71,6 +85,7 @@ pub fn find<Label: Equal + Copy + Owned>(labels: Grid<Label>) -> Regions {
     }
   }
 
+  proof flooded_regions_are_whole(labels, ids, first_cells)
   Regions { ids, first_cells }
 }
 
@@ -86,18 +101,25 @@ fn flood<Label: Equal + Copy + Owned>(
   claim has_spread(labels, ids, [])
   claim is_flooded_from(labels, old ids, ids, start, id)
 
+  proof connection_laws(labels)
   label = labels.at(start)
   ids.set(start, id)
   var pending: List<Cell> = [start]
   while pending.pop() is some(cell) {
     invariant is_flooded_from(labels, old ids, ids, start, id)
-    invariant every each in pending { labels.get(each) == label and ids.at(each) == id }
+    invariant every each in pending {
+      labels.get(each) == label and ids.at(each) == id and are_connected(labels, start, each)
+    }
+
     invariant has_spread(labels, ids, pending)
 
     neighbors = cell.neighbors()
     for side, neighbor in neighbors {
       invariant is_flooded_from(labels, old ids, ids, start, id)
-      invariant every each in pending + [cell] { labels.get(each) == label and ids.at(each) == id }
+      invariant every each in pending + [cell] {
+        labels.get(each) == label and ids.at(each) == id and are_connected(labels, start, each)
+      }
+
       invariant has_spread(labels, ids, pending + [cell])
       invariant every done in 0..side {
         if labels.links(cell, neighbors[done]) { ids.at(neighbors[done]) == id }

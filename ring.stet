@@ -25,6 +25,7 @@ pub spec fn is_connected_around(ring: Ring, label: Int) -> Bool {
 pub fn keeps_layout(ring: Ring, current: Int, proposed: Int) -> Bool {
   claim if result {
     current != proposed
+      and is_beside(ring, current)
       and is_connected_around(ring, current)
       and is_connected_around(ring, proposed)
   }
@@ -38,14 +39,19 @@ pub fn keeps_layout(ring: Ring, current: Int, proposed: Int) -> Bool {
 // Whether a label's cells make one unbroken arc that shares an edge with the center. If so, they're
 // connected with or without the center, so losing it cuts nothing and gaining it joins nothing.
 fn is_one_arc(ring: Ring, label: Int) -> Bool {
-  claim if result { is_connected_around(ring, label) }
+  claim if result { is_beside(ring, label) and is_connected_around(ring, label) }
 
   var arcs = 0
   for at in 0..8 {
     if ring[at] == label and ring[(at + 1) % 8] != label { arcs += 1 }
   }
 
-  arcs == 1 and (ring[0] == label or ring[2] == label or ring[4] == label or ring[6] == label)
+  arcs == 1 and is_beside(ring, label)
+}
+
+// Whether a cell with this label shares an edge with the center.
+pub fn is_beside(ring: Ring, label: Int) -> Bool {
+  ring[0] == label or ring[2] == label or ring[4] == label or ring[6] == label
 }
 
 // Whether the region that loses the center still borders the neighbor on this side afterward.

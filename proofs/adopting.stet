@@ -83,3 +83,104 @@ proof fn neighbors_are_in_ring(
     }
   }
 }
+
+spec fn differs_only_at(before: Grid<RegionId>, after: Grid<RegionId>, center: Cell) -> Bool {
+  after.has_shape_of(before) and every cell: Cell {
+    if before.has(cell) and cell != center { after.at(cell) == before.at(cell) }
+  }
+}
+
+proof fn adopting_cuts_nothing(
+  before: Grid<RegionId>,
+  after: Grid<RegionId>,
+  regions: [RegionState],
+  center: Cell,
+  neighbor: Cell,
+  ring: Ring,
+) {
+  require has_whole_regions(before), has_no_joined_regions(before, regions)
+  require is_ring_of(before, regions, center, ring), before.at(center) < regions.size
+  require is_beside(ring, regions[before.at(center)].label)
+  require is_connected_around(ring, regions[before.at(center)].label)
+  require differs_only_at(before, after, center), after.links(center, neighbor)
+  claim has_whole_regions(after)
+
+  label = regions[before.at(center)].label
+  side = if ring[0] == label {
+    0
+  } else if ring[2] == label {
+    2
+  } else if ring[4] == label {
+    4
+  } else {
+    6
+  }
+
+  prove every cell: Cell {
+    if before.links(center, cell) { are_connected(after, around(center, side), cell) }
+  } by {
+    ring_is_linked(before, regions, center, ring, label)
+    arc_is_a_detour(after, center, ring, label, side)
+    neighbors_are_in_ring(before, regions, center, ring, label)
+  }
+
+  detour_cuts_nothing(before, after, center, neighbor, around(center, side))
+}
+
+proof fn arc_is_a_detour(ids: Grid<RegionId>, center: Cell, ring: Ring, label: LabelId, side: Int) {
+  require ids.has(center),
+    side is 0 | 2 | 4 | 6,
+    ring[side] == label,
+    is_connected_around(ring, label)
+  require every at in 0..8 {
+    if ring[at] == label and ring[(at + 1) % 8] == label {
+      ids.links(around(center, at), around(center, (at + 1) % 8))
+    }
+  }
+
+  claim every other in [0, 2, 4, 6] {
+    if ring[other] == label {
+      are_connected(ids, around(center, side), around(center, other))
+    }
+  }
+
+  connection_laws(ids)
+  prove every at in [0, 2, 4, 6] {
+    if ring[at] == label and ring[at + 1] == label and ring[(at + 2) % 8] == label {
+      are_connected(ids, around(center, at), around(center, (at + 2) % 8))
+    }
+  } by {
+    two_steps_connect(ids, around(center, at), around(center, at + 1), around(center, (at + 2) % 8))
+  }
+}
+
+// Any route that went through the center can go by way of `stand_in` instead.
+proof fn detour_cuts_nothing(
+  before: Grid<RegionId>,
+  after: Grid<RegionId>,
+  center: Cell,
+  neighbor: Cell,
+  stand_in: Cell,
+) {
+  require has_whole_regions(before)
+  require differs_only_at(before, after, center), after.links(center, neighbor)
+  require every cell: Cell {
+    if before.links(center, cell) { are_connected(after, stand_in, cell) }
+  }
+
+  claim has_whole_regions(after)
+
+  connection_laws(after)
+  connections_carry_over(before, after, cell => if cell == center { stand_in } else { cell })
+  prove every a: Cell {
+    every b: Cell {
+      if after.has(a) and after.has(b) and after.at(a) == after.at(b) { are_connected(after, a, b) }
+    }
+  } by {
+    prove are_connected(
+      before,
+      if a == center { neighbor } else { a },
+      if b == center { neighbor } else { b },
+    )
+  }
+}

@@ -48,3 +48,61 @@ proof fn row_doubles(before: [RegionId], after: [RegionId], id: Int, n: Int) {
     prove after[..2 * n] == after[..2 * n - 2] + [before[n - 1], before[n - 1]]
   }
 }
+
+// The top left cell of the block that a cell is doubled to.
+spec fn first_child(before: Grid<RegionId>, cell: Cell) -> Cell {
+  if before.has(cell) { Cell { x: 2 * cell.x, y: 2 * cell.y } } else { cell }
+}
+
+// A route can be followed in the doubled grid, by two steps for each one.
+proof fn doubling_cuts_nothing(before: Grid<RegionId>, after: Grid<RegionId>) {
+  require after.is_double_of(before), has_whole_regions(before)
+  claim has_whole_regions(after)
+
+  prove every a: Cell {
+    every b: Cell {
+      if before.links(a, b) {
+        are_connected(after, first_child(before, a), first_child(before, b))
+      }
+    }
+  } by {
+    two_steps_connect(
+      after,
+      first_child(before, a),
+      Cell { x: a.x + b.x, y: a.y + b.y },
+      first_child(before, b),
+    )
+  }
+
+  connections_carry_over(before, after, cell => first_child(before, cell))
+  prove every cell: Cell {
+    if after.has(cell) {
+      before.has(cell.parent())
+        and after.at(cell) == before.at(cell.parent())
+        and are_connected(after, cell, first_child(before, cell.parent()))
+    }
+  } by {
+    two_steps_connect(
+      after,
+      cell,
+      Cell { ..cell, x: cell.x / 2 * 2 },
+      first_child(before, cell.parent()),
+    )
+  }
+
+  prove every a: Cell {
+    every b: Cell {
+      if after.has(a) and after.has(b) and after.at(a) == after.at(b) { are_connected(after, a, b) }
+    }
+  } by {
+    prove are_connected(before, a.parent(), b.parent())
+    connection_laws(after)
+  }
+}
+
+proof fn two_steps_connect(ids: Grid<RegionId>, a: Cell, b: Cell, c: Cell) {
+  require a == b or ids.links(a, b), b == c or ids.links(b, c)
+  claim are_connected(ids, a, c)
+
+  connection_laws(ids)
+}

@@ -11,7 +11,7 @@ spec fn is_assigned_before(ids: Grid<RegionId>, x: Int, y: Int, count: Int) -> B
   }
 }
 
-// The only change is that `start`, and other cells of its label that had no id, were given this
+// The only change is that `start`, and other cells of its region that had no id, were given this
 // one.
 spec fn is_flooded_from<Label: Equal + Copy + Owned>(
   labels: Grid<Label>,
@@ -25,6 +25,7 @@ spec fn is_flooded_from<Label: Equal + Copy + Owned>(
       before.at(cell) == unassigned
         and after.at(cell) == id
         and labels.get(cell) == labels.get(start)
+        and are_connected(labels, start, cell)
     }
   }
 }
@@ -42,4 +43,30 @@ spec fn has_spread<Label: Equal + Copy + Owned>(
       }
     }
   }
+}
+
+// Each cell that has an id is connected to its region's first cell.
+spec fn is_reached_from<Label: Equal + Copy + Owned>(
+  labels: Grid<Label>,
+  ids: Grid<RegionId>,
+  first_cells: [Cell],
+) -> Bool {
+  every cell: Cell {
+    if ids.has(cell) and ids.at(cell) < first_cells.size {
+      are_connected(labels, first_cells[ids.at(cell)], cell)
+    }
+  }
+}
+
+proof fn flooded_regions_are_whole<Label: Equal + Copy + Owned>(
+  labels: Grid<Label>,
+  ids: Grid<RegionId>,
+  first_cells: [Cell],
+) {
+  require has_only_ids_below(ids, first_cells.size), has_separate_regions(labels, ids)
+  require is_reached_from(labels, ids, first_cells)
+  claim has_whole_regions(ids)
+
+  connection_laws(ids)
+  connections_carry_over(labels, ids, cell => cell)
 }
