@@ -14,7 +14,7 @@ import ./area { is_within }
 import ./borders { Style }
 import ./canvas { Canvas, LabelId, LabelPairs, RegionState }
 import ./grid
-import ./regions { area_of, has_separate_regions, max_cells }
+import ./regions { area_of, ids_match_connections, max_cells }
 
 pub type AreaRange = area.AreaRange
 pub type Cell = grid.Cell
@@ -92,6 +92,7 @@ pub fn enlarge<Label: Key + Copy + Owned>(
   edit rng: random.Rng,
   options: Options<Label> = Options {},
 ) -> Enlarged<Label> fails EnlargeError {
+  // One list of regions describes both maps, so each label has the same number in both.
   claim if succeeds {
     are_regions_of(painted, result.painted_region_ids, result.regions)
   }
@@ -114,19 +115,19 @@ pub fn enlarge<Label: Key + Copy + Owned>(
     RegionState(label_ids[labels[id]], painted_areas[id], options.area_range(labels[id]))
   })
 
-  var canvas = Canvas(
-    found.ids,
-    states,
-    number_pairs(options.keep_apart, label_ids),
-  ) catch contact {
+  forbidden = number_pairs(options.keep_apart, label_ids)
+  var canvas = Canvas(found.ids, states, forbidden) catch contact {
     fail :already_touching(contact.cell, contact.neighbor)
   }
 
   weights = label_ids.keys().map(label => options.weights.get(label) else 1.0)
   grow(edit canvas, doublings, Style { roughness: options.roughness, weights }, edit rng)
 
+  fine_labels = canvas.ids.map(id => labels[id])
+  proof regions.whole_and_separate_is_exact(painted, found.ids)
+  proof regions.whole_and_separate_is_exact(fine_labels, canvas.ids)
   Enlarged {
-    labels: canvas.ids.map(id => labels[id]),
+    labels: fine_labels,
     regions: List.filled_by(labels.size, id => Region {
       label: labels[id],
       painted_cell: found.first_cells[id],

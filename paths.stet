@@ -75,6 +75,32 @@ pub proof fn connections_carry_over<T: Equal + Copy + Owned, U: Equal + Copy + O
   }
 }
 
+pub proof fn connected_cells_are_equal<T: Equal + Copy + Owned>(grid: Grid<T>) {
+  claim every a: Cell {
+    every b: Cell {
+      if are_connected(grid, a, b) { grid.get(a) == grid.get(b) }
+    }
+  } by {
+    prove every route: Route {
+      if leads(grid, a, route.steps, b) { grid.get(a) == grid.get(b) }
+    } by {
+      route_keeps_value(grid, a, route.steps, b)
+    }
+  }
+}
+
+proof fn route_keeps_value<T: Equal + Copy + Owned>(
+  grid: Grid<T>,
+  a: Cell,
+  steps: [Cell],
+  b: Cell,
+) {
+  require leads(grid, a, steps, b)
+  claim grid.get(a) == grid.get(b)
+
+  if steps.size > 0 { route_keeps_value(grid, steps[0], steps[1..], b) }
+}
+
 proof fn route_carries_over<T: Equal + Copy + Owned, U: Equal + Copy + Owned>(
   before: Grid<T>,
   after: Grid<U>,

@@ -2,6 +2,22 @@
 
 part of labelmap
 
+// `list` has exactly one entry for each connected region of `labels`, and `ids` gives each cell's.
+// Two maps of which this holds with the same list have the same number of regions of each label.
+pub spec fn are_regions_of<Label: Key + Copy + Owned>(
+  labels: Grid<Label>,
+  ids: Grid<RegionId>,
+  list: [Region<Label>],
+) -> Bool {
+  ids_match_connections(labels, ids)
+    and (every id in 0..list.size { area_of(ids, id) > 0 })
+    and every cell: Cell {
+      if ids.has(cell) {
+        ids.at(cell) < list.size and list[ids.at(cell)].label == labels.at(cell)
+      }
+    }
+}
+
 // The areas that are reported are the true counts of cells, and each is in its label's range.
 // `growth` is how many fine cells there are for each painted one.
 pub spec fn Enlarged.keeps_areas<Label: Key + Copy + Owned>(
@@ -30,19 +46,6 @@ pub spec fn are_kept_apart<Label: Key + Copy + Owned>(
       if labels.has(a) and labels.has(b) and (a.x - b.x).abs() + (a.y - b.y).abs() == 1 {
         not pairs.has((labels.at(a), labels.at(b)))
       }
-    }
-  }
-}
-
-// Each cell has the label of the region that `ids` gives it, and no two regions have run together.
-pub spec fn are_regions_of<Label: Key + Copy + Owned>(
-  labels: Grid<Label>,
-  ids: Grid<RegionId>,
-  list: [Region<Label>],
-) -> Bool {
-  has_separate_regions(labels, ids) and every cell: Cell {
-    if ids.has(cell) {
-      ids.at(cell) < list.size and list[ids.at(cell)].label == labels.at(cell)
     }
   }
 }

@@ -4,7 +4,7 @@
 part proofs/flooding
 
 import ./grid { Cell, Grid }
-import ./paths { are_connected, connection_laws, connections_carry_over }
+import ./paths { are_connected, connected_cells_are_equal, connection_laws, connections_carry_over }
 
 pub type RegionId = u32
 
@@ -41,6 +41,18 @@ pub spec fn has_whole_regions(ids: Grid<RegionId>) -> Bool {
   every a: Cell {
     every b: Cell {
       if ids.has(a) and ids.has(b) and ids.at(a) == ids.at(b) { are_connected(ids, a, b) }
+    }
+  }
+}
+
+// Two cells have the same id exactly when one can walk between them on cells of one label.
+pub spec fn ids_match_connections<Label: Equal + Copy + Owned>(
+  labels: Grid<Label>,
+  ids: Grid<RegionId>,
+) -> Bool {
+  ids.has_shape_of(labels) and every a: Cell {
+    every b: Cell {
+      if ids.has(a) and ids.has(b) { (ids.at(a) == ids.at(b)) == are_connected(labels, a, b) }
     }
   }
 }

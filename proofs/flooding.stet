@@ -70,3 +70,24 @@ proof fn flooded_regions_are_whole<Label: Equal + Copy + Owned>(
   connection_laws(ids)
   connections_carry_over(labels, ids, cell => cell)
 }
+
+// Regions that are neither cut nor joined are exactly the connected ones.
+pub proof fn whole_and_separate_is_exact<Label: Equal + Copy + Owned>(
+  labels: Grid<Label>,
+  ids: Grid<RegionId>,
+) {
+  require has_whole_regions(ids), has_separate_regions(labels, ids)
+  require every a: Cell {
+    every b: Cell {
+      if ids.links(a, b) { labels.links(a, b) }
+    }
+  }
+
+  claim ids_match_connections(labels, ids)
+
+  connection_laws(labels)
+  connections_carry_over(ids, labels, cell => cell)
+  connection_laws(ids)
+  connections_carry_over(labels, ids, cell => cell)
+  connected_cells_are_equal(ids)
+}
