@@ -25,13 +25,9 @@ pub fn reshape(edit canvas: Canvas, style: Style, edit rng: random.Rng) {
 
   // The first pass is pure noise, which breaks up straight lines, and the others smooth it.
   for cohesion in [1.0, style.cohesion(), style.cohesion()] {
-    invariant canvas.has_rules_of(old canvas, 1)
-
     // In a fixed order, the top of a region would use up all the area that it may gain or lose.
     rng.shuffle(edit cells)
     for loose in cells {
-      invariant canvas.has_rules_of(old canvas, 1)
-
       rival = loose.pick_rival(canvas.ids, edit rng) else continue
       if rng.chance(style.chance_to_adopt(canvas, loose.cell, rival, cohesion)) {
         _ = canvas.try_adopt(loose.cell, rival)

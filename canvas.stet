@@ -118,8 +118,6 @@ fn Canvas.check_contacts(self, forbidden: LabelPairs) fails ForbiddenContact {
   claim succeeds == has_no_forbidden_contact(@ids, @regions, forbidden)
 
   for y in 0..@ids.height {
-    invariant @is_clear_before(0, y, forbidden)
-
     for x in 0..@ids.width {
       invariant @is_clear_before(x, y, forbidden)
 

@@ -177,7 +177,6 @@ fn number_labels<Label: Key + Copy + Owned>(labels: [Label]) -> Map<Label, Label
 
   var ids = Map<Label, LabelId>()
   for label in labels {
-    invariant are_distinct(ids)
     invariant every _, id in ids { id < ids.size }
 
     if not ids.has(label) { ids[label] = ids.size }

@@ -153,7 +153,6 @@ proof fn go_on<T: Equal + Copy + Owned>(grid: Grid<T>, a: Cell, b: Cell, c: Cell
     }
   } by {
     routes_join(grid, a, first.steps, b, second.steps, c)
-    route_connects(grid, a, Route { steps: first.steps + second.steps }, c)
   }
 }
 

@@ -88,7 +88,6 @@ pub fn find<Label: Equal + Copy + Owned>(labels: Grid<Label>) -> Regions {
     for x in 0..labels.width {
       invariant has_spread(labels, ids, []) and is_assigned_before(ids, x, y, first_cells.size)
       invariant has_labels_of_first_cells(labels, ids, first_cells)
-      invariant is_reached_from(labels, ids, first_cells)
 
       cell = Cell { x, y }
       if ids.at(cell) != unassigned { continue }
@@ -118,7 +117,6 @@ fn flood<Label: Equal + Copy + Owned>(
   ids.set(start, id)
   var pending: List<Cell> = [start]
   while pending.pop() is some(cell) {
-    invariant is_flooded_from(labels, old ids, ids, start, id)
     invariant every each in pending {
       labels.get(each) == label and ids.at(each) == id and are_connected(labels, start, each)
     }
@@ -151,11 +149,7 @@ pub fn Regions.areas(self) -> List<Int> {
   claim every id, area in result { area == area_of(@ids, id) }
 
   var areas = List.filled(@first_cells.size, 0)
-  for y, row in @ids.rows {
-    invariant every id, area in areas {
-      area == @ids.rows[..y].sum(done => done.count(each => each == id))
-    }
-
+  for row in @ids.rows {
     spec above = areas
     for x, found in row {
       invariant every id, area in areas { area == above[id] + row[..x].count(each => each == id) }

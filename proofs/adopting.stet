@@ -56,7 +56,6 @@ proof fn arc_is_one_region(
   }
 
   ring_is_linked(ids, regions, center, ring, label)
-  neighbors_are_in_ring(ids, regions, center, ring, label)
 }
 
 spec fn is_neighbor_with(
@@ -67,21 +66,6 @@ spec fn is_neighbor_with(
   label: Int,
 ) -> Bool {
   ids.has(cell) and center.is_next_to(cell) and label_of(regions, ids.at(cell)) == label
-}
-
-proof fn neighbors_are_in_ring(
-  ids: Grid<RegionId>,
-  regions: [RegionState],
-  center: Cell,
-  ring: Ring,
-  label: LabelId,
-) {
-  require is_ring_of(ids, regions, center, ring)
-  claim every cell: Cell {
-    if is_neighbor_with(ids, regions, center, cell, label) {
-      any side in [0, 2, 4, 6] { cell == around(center, side) and ring[side] == label }
-    }
-  }
 }
 
 spec fn differs_only_at(before: Grid<RegionId>, after: Grid<RegionId>, center: Cell) -> Bool {
@@ -119,9 +103,9 @@ proof fn adopting_cuts_nothing(
   prove every cell: Cell {
     if before.links(center, cell) { are_connected(after, around(center, side), cell) }
   } by {
+    // The links along the arc don't involve the center, so they outlast the change.
     ring_is_linked(before, regions, center, ring, label)
     arc_is_a_detour(after, center, ring, label, side)
-    neighbors_are_in_ring(before, regions, center, ring, label)
   }
 
   detour_cuts_nothing(before, after, center, neighbor, around(center, side))
@@ -149,8 +133,6 @@ proof fn arc_is_a_detour(ids: Grid<RegionId>, center: Cell, ring: Ring, label: L
     if ring[at] == label and ring[at + 1] == label and ring[(at + 2) % 8] == label {
       are_connected(ids, around(center, at), around(center, (at + 2) % 8))
     }
-  } by {
-    two_steps_connect(ids, around(center, at), around(center, at + 1), around(center, (at + 2) % 8))
   }
 }
 
@@ -172,15 +154,4 @@ proof fn detour_cuts_nothing(
 
   connection_laws(after)
   connections_carry_over(before, after, cell => if cell == center { stand_in } else { cell })
-  prove every a: Cell {
-    every b: Cell {
-      if after.has(a) and after.has(b) and after.at(a) == after.at(b) { are_connected(after, a, b) }
-    }
-  } by {
-    prove are_connected(
-      before,
-      if a == center { neighbor } else { a },
-      if b == center { neighbor } else { b },
-    )
-  }
 }

@@ -33,8 +33,10 @@ proof fn top_rows_quadruple(before: Grid<RegionId>, after: Grid<RegionId>, id: I
 
   if n > 0 {
     top_rows_quadruple(before, after, id, n - 1)
+
+    // The last row becomes two, and each has twice as many of the region's cells.
     row_doubles(before.rows[n - 1], after.rows[2 * n - 2], id, before.width)
-    row_doubles(before.rows[n - 1], after.rows[2 * n - 1], id, before.width)
+    row_doubles(before.rows[n - 1], after.rows[2 * n - 1], id, before.width)  // The lower one.
   }
 }
 
@@ -43,10 +45,7 @@ proof fn row_doubles(before: [RegionId], after: [RegionId], id: Int, n: Int) {
   require every x in 0..after.size { after[x] == before[x / 2] }
   claim after[..2 * n].count(each => each == id) == 2 * before[..n].count(each => each == id)
 
-  if n > 0 {
-    row_doubles(before, after, id, n - 1)
-    prove after[..2 * n] == after[..2 * n - 2] + [before[n - 1], before[n - 1]]
-  }
+  if n > 0 { row_doubles(before, after, id, n - 1) }
 }
 
 // The top left cell of the block that a cell is doubled to.

@@ -87,7 +87,6 @@ pub proof fn whole_and_separate_is_exact<Label: Equal + Copy + Owned>(
 
   connection_laws(labels)
   connections_carry_over(ids, labels, cell => cell)
-  connection_laws(ids)
   connections_carry_over(labels, ids, cell => cell)
   connected_cells_are_equal(ids)
 }
