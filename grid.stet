@@ -70,7 +70,11 @@ pub fn to_text(grid: Grid<Char>) -> Text {
   text
 }
 
-pub fn Grid.has(self, cell: Cell) -> Bool { 0 <= cell.x < @width and 0 <= cell.y < @height }
+pub fn Grid.has(self, cell: Cell) -> Bool {
+  claim result == (0 <= cell.y < @rows.size and 0 <= cell.x < @rows[cell.y].size)
+
+  0 <= cell.x < @width and 0 <= cell.y < @height
+}
 
 pub fn Grid.at(self, cell: Cell) -> T {
   require @has(cell)
