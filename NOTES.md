@@ -21,3 +21,14 @@
 5. The layout stays mine: regions that shared a border still do, and each region reaches the same
    sides of the map.
 6. The same map, options and random numbers give the same result.
+
+## Other rules
+- Regions that didn't meet in the painting, even at a corner, never meet. So a new border can only
+  open at a corner where four regions meet, and that's where `keep_apart` refuses changes.
+- A narrow connection is never closed, but it may thin to one fine cell.
+- Each painted cell keeps at least one fine cell of its own region, and a region spreads no further
+  than the painted cells around it.
+- Cells change one at a time, so a range of exactly 100% keeps a region's square outline.
+- A label that's kept apart from itself is refused, since a doubled cell touches its own label.
+- A call that fails draws no random numbers.
+- `parse` trims nothing. A space is a label, and a blank line is a row of the wrong length.
