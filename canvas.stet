@@ -22,6 +22,18 @@ pub fn forbids(pairs: LabelPairs, a: Int, b: Int) -> Bool {
 // Two painted cells share an edge, though their labels may not touch.
 pub data ForbiddenContact { cell: Cell, neighbor: Cell }
 
+pub spec fn ForbiddenContact.is_in(
+  self,
+  ids: Grid<RegionId>,
+  regions: [RegionState],
+  forbidden: LabelPairs,
+) -> Bool {
+  ids.has(@cell)
+    and ids.has(@neighbor)
+    and @cell.is_next_to(@neighbor)
+    and forbids(forbidden, label_of(regions, ids.at(@cell)), label_of(regions, ids.at(@neighbor)))
+}
+
 // What's beyond each side of the map counts as a label of its own. A region's borders are kept, so
 // one that reaches a side goes on reaching it.
 const beyond_top = -1
@@ -109,6 +121,9 @@ pub fn Canvas.new(
     identical((result.ids, result.regions, result.forbidden), old (ids, regions, forbidden))
   }
 
+  claim succeeds == old has_no_forbidden_contact(ids, regions, forbidden)
+  claim if fails contact { contact.is_in(old ids, old regions, old forbidden) }
+
   unchecked = Canvas { ids, regions, forbidden: Set() }
   unchecked.check_contacts(forbidden)
   Canvas { ..unchecked, forbidden }
@@ -116,6 +131,7 @@ pub fn Canvas.new(
 
 fn Canvas.check_contacts(self, forbidden: LabelPairs) fails ForbiddenContact {
   claim succeeds == has_no_forbidden_contact(@ids, @regions, forbidden)
+  claim if fails contact { contact.is_in(@ids, @regions, forbidden) }
 
   for y in 0..@ids.height {
     for x in 0..@ids.width {

@@ -92,6 +92,10 @@ pub fn enlarge<Label: Key + Copy + Owned>(
   edit rng: random.Rng,
   options: Options<Label> = Options {},
 ) -> Enlarged<Label> fails EnlargeError {
+  claim succeeds == can_enlarge(painted, doublings, options)
+  claim if fails error { error.is_true_of(painted, doublings, options) }
+  claim if fails { identical(rng, old rng) }
+
   // One list of regions describes both maps, so each label has the same number in both.
   claim if succeeds {
     are_regions_of(painted, result.painted_region_ids, result.regions)
@@ -151,6 +155,12 @@ fn grow(edit canvas: Canvas, doublings: Size, style: Style, edit rng: random.Rng
 }
 
 fn check_size(painted_cells: Int, doublings: Int) fails EnlargeError {
+  require painted_cells > 0
+  claim succeeds == (doublings >= 0 and painted_cells * 4.power(doublings) <= max_cells)
+  claim if fails error {
+    error == if doublings < 0 { :negative_doublings } else { :too_large }
+  }
+
   if doublings < 0 { fail :negative_doublings }
   growth = 4.checked_pow(doublings) else fail :too_large
   if painted_cells > max_cells / growth { fail :too_large }
@@ -159,6 +169,9 @@ fn check_size(painted_cells: Int, doublings: Int) fails EnlargeError {
 fn Options.area_range(self, label: Label) -> AreaRange { @area_by_label.get(label) else @area }
 
 fn Options.check(self) fails EnlargeError {
+  claim succeeds == @are_valid()
+  claim if fails error { @have_fault(error) }
+
   for _, weight in @weights {
     if not weight.is_finite() or weight < 0.0 { fail :bad_weight(weight) }
   }
@@ -198,6 +211,10 @@ fn number_pairs<Label: Key + Copy + Owned>(
 ) -> LabelPairs {
   claim every (a, b) in pairs {
     if ids.has(a) and ids.has(b) { result.has((ids[a], ids[b])) }
+  }
+
+  claim every numbers in result {
+    any (a, b) in pairs { ids.has(a) and ids.has(b) and numbers == (ids[a], ids[b]) }
   }
 
   var numbered: LabelPairs = Set()

@@ -2,6 +2,62 @@
 
 part of labelmap
 
+// The calls that `enlarge` accepts.
+pub spec fn can_enlarge<Label: Key + Copy + Owned>(
+  painted: Grid<Label>,
+  doublings: Int,
+  options: Options<Label>,
+) -> Bool {
+  doublings >= 0
+    and painted.width * painted.height * 4.power(doublings) < 1 << 32
+    and options.are_valid()
+    and are_kept_apart(painted, options.keep_apart)
+}
+
+pub spec fn Options.are_valid(self) -> Bool {
+  (every _, weight in @weights { is_weight(weight) })
+    and (every (a, b) in @keep_apart { a != b })
+    and 0.0 <= @roughness <= 1.0
+    and is_area_range(@area)
+    and every _, range in @area_by_label { is_area_range(range) }
+}
+
+pub spec fn is_weight(weight: F64) -> Bool { weight.is_finite() and weight >= 0.0 }
+
+pub spec fn is_area_range(range: AreaRange) -> Bool {
+  0 <= range.min_percent <= 100 and range.max_percent >= 100
+}
+
+// The call really has the fault that this error names.
+pub spec fn EnlargeError.is_true_of<Label: Key + Copy + Owned>(
+  self,
+  painted: Grid<Label>,
+  doublings: Int,
+  options: Options<Label>,
+) -> Bool {
+  match self {
+    :negative_doublings => doublings < 0
+    :too_large => painted.width * painted.height * 4.power(doublings) >= 1 << 32
+    :already_touching(a, b) => painted.has(a)
+      and painted.has(b)
+      and a.is_next_to(b)
+      and (options.keep_apart.has((painted.at(a), painted.at(b)))
+        or options.keep_apart.has((painted.at(b), painted.at(a))))
+    else => options.have_fault(self)
+  }
+}
+
+pub spec fn Options.have_fault(self, error: EnlargeError) -> Bool {
+  match error {
+    :bad_weight(bad) => not is_weight(bad) and any _, weight in @weights { identical(weight, bad) }
+    :bad_roughness(bad) => not (0.0 <= bad <= 1.0) and identical(@roughness, bad)
+    :bad_area_range(bad) =>
+      not is_area_range(bad) and (@area == bad or any _, range in @area_by_label { range == bad })
+    :kept_apart_from_itself => any (a, b) in @keep_apart { a == b }
+    else => false
+  }
+}
+
 // `list` has exactly one entry for each connected region of `labels`, and `ids` gives each cell's.
 // Two maps of which this holds with the same list have the same number of regions of each label.
 pub spec fn are_regions_of<Label: Key + Copy + Owned>(

@@ -230,6 +230,22 @@ test "a label can't be kept apart from itself" {
   expect enlarge_text("~.", 1, Options { keep_apart: [('~', '~')] }) fails :kept_apart_from_itself
 }
 
+test "a call that fails draws no random numbers" {
+  (doublings, options) = each(
+    (-1, Options<Char> {}),
+    (16, Options<Char> {}),
+    (1, weighted(-1.0, 1.0)),
+    (1, Options<Char> { roughness: 2.0 }),
+    (1, Options<Char> { area: AreaRange { min_percent: 0, max_percent: 99 } }),
+    (1, Options<Char> { keep_apart: [('~', '~')] }),
+    (1, Options<Char> { keep_apart: [('~', '.')] }),
+  )
+
+  var rng = random.new(1), untouched = random.new(1)
+  expect labelmap.enlarge(labelmap.parse(island), doublings, edit rng, options) fails _
+  expect rng.next() == untouched.next()
+}
+
 test "options for labels that aren't on the map change nothing" {
   options = Options {
     weights: Map.of_pairs([('?', 9.0)]),
