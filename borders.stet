@@ -1,10 +1,15 @@
 // Makes the borders of a freshly doubled map look natural. This module only proposes changes. The
 // Canvas decides which are safe, so the look can be tuned here without risk to the layout.
 
+part proofs/loosening
+
 import random
 
 import ./canvas { Canvas }
 import ./grid { Cell, Grid }
+import ./places {
+  block_at, is_freshly_doubled, is_in_reach, is_nudged, keeps_anchors, starts_block,
+}
 import ./regions { RegionId }
 
 // `weights` has an item for each LabelId.
@@ -19,15 +24,24 @@ fn Style.cohesion(self) -> F64 { 8.0 / (1.0 + 6.0 * @roughness) }
 type LooseCell { cell: Cell, candidates: [RegionId; 3] }
 
 pub fn reshape(edit canvas: Canvas, style: Style, edit rng: random.Rng) {
+  proved require is_freshly_doubled(canvas.ids)
   claim canvas.has_rules_of(old canvas, 1)
+  claim is_nudged(old canvas.ids, canvas.ids) and keeps_anchors(old canvas.ids, canvas.ids)
 
   var cells = loose_cells(canvas.ids, edit rng)
 
   // The first pass is pure noise, which breaks up straight lines, and the others smooth it.
   for cohesion in [1.0, style.cohesion(), style.cohesion()] {
+    invariant are_loose_in(old canvas.ids, cells) and leave_anchors(old canvas.ids, cells)
+    invariant is_nudged(old canvas.ids, canvas.ids)
+    invariant differs_only_in(old canvas.ids, canvas.ids, cells)
+
     // In a fixed order, the top of a region would use up all the area that it may gain or lose.
     rng.shuffle(edit cells)
     for loose in cells {
+      invariant is_nudged(old canvas.ids, canvas.ids)
+      invariant differs_only_in(old canvas.ids, canvas.ids, cells)
+
       rival = loose.pick_rival(canvas.ids, edit rng) else continue
       if rng.chance(style.chance_to_adopt(canvas, loose.cell, rival, cohesion)) {
         _ = canvas.try_adopt(loose.cell, rival)
@@ -39,30 +53,65 @@ pub fn reshape(edit canvas: Canvas, style: Style, edit rng: random.Rng) {
 // Finds the cells on borders. At least one cell of each doubled block is left out, or smoothing
 // would wear peninsulas away and fill in bays.
 fn loose_cells(ids: Grid<RegionId>, edit rng: random.Rng) -> List<LooseCell> {
+  proved require is_freshly_doubled(ids)
+  claim are_loose_in(ids, result) and leave_anchors(ids, result)
+
   var cells = List<LooseCell>()
   for top in 0..ids.height by 2 {
-    for left in 0..ids.width by 2 {
-      start = cells.size
-      own = ids.at(Cell { x: left, y: top })
-      for (y, outer_y) in [(top, top - 1), (top + 1, top + 2)] {
-        for (x, outer_x) in [(left, left - 1), (left + 1, left + 2)] {
-          horizontal = ids.get(Cell { x: outer_x, y }) else own
-          vertical = ids.get(Cell { x, y: outer_y }) else own
-          if horizontal != own or vertical != own {
-            cells.push(LooseCell { cell: Cell { x, y }, candidates: [own, horizontal, vertical] })
-          }
-        }
-      }
+    invariant are_found_before(ids, cells, 0, top)
 
-      if cells.size == start + 4 { _ = cells.swap_remove(start + rng.below(4)) }
+    for left in 0..ids.width by 2 {
+      invariant are_found_before(ids, cells, left, top)
+
+      spec before = cells
+      loosen_block(edit cells, ids, left, top, edit rng)
+      proof block_keeps_an_anchor(ids, before, cells, left, top)
     }
   }
 
   cells
 }
 
+// Adds the loose cells of one block.
+inline fn loosen_block(
+  edit cells: List<LooseCell>,
+  ids: Grid<RegionId>,
+  left: Size,
+  top: Size,
+  edit rng: random.Rng,
+) {
+  proved require is_freshly_doubled(ids), starts_block(ids, Cell { x: left, y: top })
+  claim adds_to_block(ids, old cells, cells, left, top) and cells.size <= old cells.size + 3
+
+  start = cells.size
+  own = ids.at(Cell { x: left, y: top })
+  for (y, outer_y) in [(top, top - 1), (top + 1, top + 2)] {
+    invariant adds_to_block(ids, old cells, cells, left, top)
+
+    for (x, outer_x) in [(left, left - 1), (left + 1, left + 2)] {
+      invariant adds_to_block(ids, old cells, cells, left, top)
+
+      horizontal = ids.get(Cell { x: outer_x, y }) else own
+      vertical = ids.get(Cell { x, y: outer_y }) else own
+      if horizontal != own or vertical != own {
+        prove ids.get(Cell { x, y }) == own
+        proof neighbor_is_in_reach(ids, Cell { x, y }, Cell { x: outer_x, y })
+        proof neighbor_is_in_reach(ids, Cell { x, y }, Cell { x, y: outer_y })
+        cells.push(LooseCell { cell: Cell { x, y }, candidates: [own, horizontal, vertical] })
+      }
+    }
+  }
+
+  if cells.size == start + 4 { _ = cells.swap_remove(start + rng.below(4)) }
+}
+
 // Picks a neighbor whose region the cell could move to, if there is one.
 fn LooseCell.pick_rival(self, ids: Grid<RegionId>, edit rng: random.Rng) -> Cell? {
+  require ids.has(@cell)
+  claim if result is some(rival) {
+    ids.has(rival) and @cell.is_next_to(rival) and @candidates.has(ids.at(rival))
+  }
+
   var rivals = [@cell; 4], count = 0
   for neighbor in @cell.neighbors() {
     if ids.get(neighbor) is some(id) and id != ids.at(@cell) and @candidates.has(id) {

@@ -168,7 +168,7 @@ pub spec fn Canvas.has_rules_of(self, earlier: Canvas, growth: Int) -> Bool {
 }
 
 pub fn Canvas.double(edit self) {
-  claim @has_rules_of(old self, 4)
+  claim @has_rules_of(old self, 4) and @ids.is_double_of(old @ids)
 
   spec before = @ids
   @ids = @ids.doubled()
@@ -185,6 +185,8 @@ pub fn Canvas.double(edit self) {
 pub fn Canvas.try_adopt(edit self, cell: Cell, neighbor: Cell) -> Bool {
   require @ids.has(cell), @ids.has(neighbor), cell.is_next_to(neighbor)
   claim @has_rules_of(old self, 1)
+  claim differs_only_at(old @ids, @ids, cell)
+  claim @ids.at(cell) == (old @ids).at(if result { neighbor } else { cell })
 
   (loser, winner) = (@ids.at(cell), @ids.at(neighbor))
   shrunk = @regions[loser].grown_by(-1) else return false

@@ -14,6 +14,7 @@ import ./area { is_within }
 import ./borders { Style }
 import ./canvas { Canvas, LabelId, LabelPairs, RegionState }
 import ./grid
+import ./places { stays_in_place }
 import ./regions { area_of, ids_match_connections, max_cells }
 
 pub type AreaRange = area.AreaRange
@@ -107,6 +108,11 @@ pub fn enlarge<Label: Key + Copy + Owned>(
 
   claim if succeeds { are_kept_apart(result.labels, options.keep_apart) }
   claim if succeeds { result.keeps_areas(options, 4.power(doublings)) }
+  claim if succeeds {
+    result.labels.width == painted.width * 2.power(doublings)
+      and result.labels.height == painted.height * 2.power(doublings)
+      and stays_in_place(result.painted_region_ids, result.region_ids, 2.power(doublings))
+  }
 
   check_size(painted.width * painted.height, doublings)
   options.check()
@@ -145,12 +151,18 @@ pub fn enlarge<Label: Key + Copy + Owned>(
 
 fn grow(edit canvas: Canvas, doublings: Size, style: Style, edit rng: random.Rng) {
   claim canvas.has_rules_of(old canvas, 4.power(doublings))
+  claim stays_in_place(old canvas.ids, canvas.ids, 2.power(doublings))
 
+  proof places.painting_is_in_place(canvas.ids)
   for done in 0..doublings {
     invariant canvas.has_rules_of(old canvas, 4.power(done))
+    invariant stays_in_place(old canvas.ids, canvas.ids, 2.power(done))
 
+    spec before = canvas.ids
     canvas.double()
+    spec doubled = canvas.ids
     borders.reshape(edit canvas, style, edit rng)
+    proof places.nudging_stays_in_place(old canvas.ids, before, doubled, canvas.ids, 2.power(done))
   }
 }
 

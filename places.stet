@@ -1,0 +1,153 @@
+// What it means for regions to stay where they were painted, and lemmas about that. None of it is
+// compiled.
+
+import ./grid { Cell, Grid }
+import ./regions { RegionId }
+
+// `fine` has a block of `scale` by `scale` cells for each painted cell. Some cell of each block is
+// in that painted cell's region, and the others are in its region or that of one of the eight
+// around it.
+pub spec fn stays_in_place(painted: Grid<RegionId>, fine: Grid<RegionId>, scale: Int) -> Bool {
+  fine.width == painted.width * scale
+    and fine.height == painted.height * scale
+    and keeps_ground(painted, fine, scale)
+    and stays_near(painted, fine, scale)
+}
+
+pub spec fn keeps_ground(painted: Grid<RegionId>, fine: Grid<RegionId>, scale: Int) -> Bool {
+  opaque
+
+  every home: Cell {
+    if painted.has(home) { has_in_block(fine, home, scale, painted.at(home)) }
+  }
+}
+
+pub spec fn has_in_block(fine: Grid<RegionId>, home: Cell, scale: Int, id: RegionId) -> Bool {
+  opaque
+
+  any cell: Cell {
+    fine.has(cell) and fine.at(cell) == id and is_by_block(cell, home, scale, 0)
+  }
+}
+
+pub spec fn stays_near(painted: Grid<RegionId>, fine: Grid<RegionId>, scale: Int) -> Bool {
+  opaque
+
+  every cell: Cell {
+    if fine.has(cell) { was_painted_near(painted, cell, scale, fine.at(cell)) }
+  }
+}
+
+pub spec fn was_painted_near(
+  painted: Grid<RegionId>,
+  cell: Cell,
+  scale: Int,
+  id: RegionId,
+) -> Bool {
+  opaque
+
+  any home: Cell {
+    painted.has(home) and painted.at(home) == id and is_by_block(cell, home, scale, scale - 1)
+  }
+}
+
+// A fine cell is in the block of the painted cell `home`, or at most `margin` cells outside it.
+pub spec fn is_by_block(cell: Cell, home: Cell, scale: Int, margin: Int) -> Bool {
+  home.x * scale - margin <= cell.x < home.x * scale + scale + margin
+    and home.y * scale - margin <= cell.y < home.y * scale + scale + margin
+}
+
+// The cell is in this region, or shares an edge with it.
+pub spec fn is_in_reach(ids: Grid<RegionId>, cell: Cell, id: RegionId) -> Bool {
+  opaque
+
+  any other: Cell {
+    ids.has(other) and ids.at(other) == id and (other == cell or cell.is_next_to(other))
+  }
+}
+
+// The map is made of blocks of two by two, and each block is all in one region.
+pub spec fn is_freshly_doubled(ids: Grid<RegionId>) -> Bool {
+  ids.width % 2 == 0 and ids.height % 2 == 0 and every cell: Cell {
+    if ids.has(cell) {
+      ids.at(cell) == ids.at(Cell { x: cell.x / 2 * 2, y: cell.y / 2 * 2 })
+    }
+  }
+}
+
+// No border of the freshly doubled map has moved by more than a cell.
+pub spec fn is_nudged(doubled: Grid<RegionId>, after: Grid<RegionId>) -> Bool {
+  after.has_shape_of(doubled) and every cell: Cell {
+    if after.has(cell) and after.at(cell) != doubled.at(cell) {
+      is_in_reach(doubled, cell, after.at(cell))
+    }
+  }
+}
+
+// Each block of two by two has a cell that hasn't changed.
+pub spec fn keeps_anchors(doubled: Grid<RegionId>, after: Grid<RegionId>) -> Bool {
+  every corner: Cell {
+    if starts_block(doubled, corner) {
+      any cell in block_at(corner) { after.get(cell) == doubled.get(cell) }
+    }
+  }
+}
+
+pub spec fn starts_block(ids: Grid<RegionId>, corner: Cell) -> Bool {
+  ids.has(corner) and corner.x % 2 == 0 and corner.y % 2 == 0
+}
+
+// The block of two by two that has this cell at its top left.
+pub spec fn block_at(corner: Cell) -> [Cell; 4] {
+  require corner.x < 1 << 56, corner.y < 1 << 56
+
+  Cell { x, y } = corner
+  [corner, Cell { x: x + 1, y }, Cell { x, y: y + 1 }, Cell { x: x + 1, y: y + 1 }]
+}
+
+pub proof fn painting_is_in_place(painted: Grid<RegionId>) {
+  claim stays_in_place(painted, painted, 1)
+}
+
+pub proof fn nudging_stays_in_place(
+  painted: Grid<RegionId>,
+  before: Grid<RegionId>,
+  doubled: Grid<RegionId>,
+  after: Grid<RegionId>,
+  scale: Int,
+) {
+  require stays_in_place(painted, before, scale), doubled.is_double_of(before)
+  require is_nudged(doubled, after), keeps_anchors(doubled, after)
+  claim stays_in_place(painted, after, 2 * scale)
+
+  prove every home: Cell {
+    if painted.has(home) { has_in_block(after, home, 2 * scale, painted.at(home)) }
+  } by {
+    prove has_in_block(before, home, scale, painted.at(home))
+    prove every cell: Cell {
+      if before.has(cell) and is_by_block(cell, home, scale, 0) {
+        has_in_block(after, home, 2 * scale, before.at(cell))
+      }
+    } by {
+      corner = Cell { x: 2 * cell.x, y: 2 * cell.y }
+      prove any child in block_at(corner) { after.get(child) == doubled.get(child) }
+      prove every child in block_at(corner) {
+        doubled.get(child) == before.at(cell) and is_by_block(child, home, 2 * scale, 0)
+      }
+    }
+  }
+
+  prove every cell: Cell {
+    if after.has(cell) { was_painted_near(painted, cell, 2 * scale, after.at(cell)) }
+  } by {
+    prove is_in_reach(doubled, cell, after.at(cell))
+    prove every other: Cell {
+      if doubled.has(other) and (other == cell or cell.is_next_to(other)) {
+        was_painted_near(painted, cell, 2 * scale, doubled.at(other))
+      }
+    } by {
+      prove before.has(other.parent()) and doubled.at(other) == before.at(other.parent())
+      prove was_painted_near(painted, other.parent(), scale, doubled.at(other))
+    }
+  }
+}
