@@ -8,7 +8,7 @@ import random
 import ./canvas { Canvas }
 import ./grid { Cell, Grid }
 import ./places {
-  block_at, is_freshly_doubled, is_in_reach, is_nudged, keeps_anchors, starts_block,
+  block_at, is_freshly_doubled, is_in_reach, is_nudged, keeps_anchors, only_shrinks, starts_block,
 }
 import ./regions { RegionId }
 
@@ -19,6 +19,17 @@ pub data Style { roughness: F64, weights: List<F64> }
 // smoothest map to about 1.1 for the roughest, on a curve that was chosen by eye.
 fn Style.cohesion(self) -> F64 { 8.0 / (1.0 + 6.0 * @roughness) }
 
+pub spec fn Style.is_weightless(self, label: Int) -> Bool {
+  0 <= label < @weights.size and @weights[label] == 0.0
+}
+
+// No region whose label has a weight of 0 has gained a cell.
+pub spec fn Style.holds_back_weightless(self, before: Canvas, after: Grid<RegionId>) -> Bool {
+  every id, region in before.regions {
+    if @is_weightless(region.label) { only_shrinks(before.ids, after, id) }
+  }
+}
+
 // A cell that may change at this scale. It may only join one of the regions that were beside it
 // just after the doubling, so that a region can't creep along a border and stray from its place.
 type LooseCell { cell: Cell, candidates: [RegionId; 3] }
@@ -27,6 +38,7 @@ pub fn reshape(edit canvas: Canvas, style: Style, edit rng: random.Rng) {
   proved require is_freshly_doubled(canvas.ids)
   claim canvas.has_rules_of(old canvas, 1)
   claim is_nudged(old canvas.ids, canvas.ids) and keeps_anchors(old canvas.ids, canvas.ids)
+  claim style.holds_back_weightless(old canvas, canvas.ids)
 
   var cells = loose_cells(canvas.ids, edit rng)
 
@@ -35,15 +47,18 @@ pub fn reshape(edit canvas: Canvas, style: Style, edit rng: random.Rng) {
     invariant are_loose_in(old canvas.ids, cells) and leave_anchors(old canvas.ids, cells)
     invariant is_nudged(old canvas.ids, canvas.ids)
     invariant differs_only_in(old canvas.ids, canvas.ids, cells)
+    invariant style.holds_back_weightless(old canvas, canvas.ids)
 
     // In a fixed order, the top of a region would use up all the area that it may gain or lose.
     rng.shuffle(edit cells)
     for loose in cells {
       invariant is_nudged(old canvas.ids, canvas.ids)
       invariant differs_only_in(old canvas.ids, canvas.ids, cells)
+      invariant style.holds_back_weightless(old canvas, canvas.ids)
 
       rival = loose.pick_rival(canvas.ids, edit rng) else continue
-      if rng.chance(style.chance_to_adopt(canvas, loose.cell, rival, cohesion)) {
+      if happens(style.chance_to_adopt(canvas, loose.cell, rival, cohesion), edit rng) {
+        prove not style.is_weightless(canvas.label_at(rival))
         _ = canvas.try_adopt(loose.cell, rival)
       }
     }
@@ -124,6 +139,8 @@ fn LooseCell.pick_rival(self, ids: Grid<RegionId>, edit rng: random.Rng) -> Cell
 }
 
 fn Style.chance_to_adopt(self, canvas: Canvas, cell: Cell, rival: Cell, cohesion: F64) -> F64 {
+  claim if @is_weightless(canvas.label_at(rival)) { result == 0.0 }
+
   (current, proposed) = (canvas.label_at(cell), canvas.label_at(rival))
   if @weights[proposed] == 0.0 { return 0.0 }
 
@@ -131,4 +148,11 @@ fn Style.chance_to_adopt(self, canvas: Canvas, cell: Cell, rival: Cell, cohesion
   lead = ring.count(label => label == current) - ring.count(label => label == proposed)
   odds_against = @weights[current] / @weights[proposed] * cohesion.powi(lead)
   1.0 / (1.0 + odds_against)
+}
+
+// The same as `rng.chance`, with the claim that the rule for a weight of 0 rests on.
+fn happens(chance: F64, edit rng: random.Rng) -> Bool {
+  claim if chance == 0.0 { not result }
+
+  rng.chance(chance)
 }

@@ -14,7 +14,7 @@ import ./area { is_within }
 import ./borders { Style }
 import ./canvas { Canvas, LabelId, LabelPairs, RegionState }
 import ./grid
-import ./places { stays_in_place }
+import ./places { never_gains, stays_in_place }
 import ./regions { area_of, ids_match_connections, max_cells }
 
 pub type AreaRange = area.AreaRange
@@ -114,6 +114,8 @@ pub fn enlarge<Label: Key + Copy + Owned>(
       and stays_in_place(result.painted_region_ids, result.region_ids, 2.power(doublings))
   }
 
+  claim if succeeds { result.holds_back_weightless(options, 2.power(doublings)) }
+
   check_size(painted.width * painted.height, doublings)
   options.check()
 
@@ -152,16 +154,27 @@ pub fn enlarge<Label: Key + Copy + Owned>(
 fn grow(edit canvas: Canvas, doublings: Size, style: Style, edit rng: random.Rng) {
   claim canvas.has_rules_of(old canvas, 4.power(doublings))
   claim stays_in_place(old canvas.ids, canvas.ids, 2.power(doublings))
+  claim every id, region in old canvas.regions {
+    if style.is_weightless(region.label) {
+      never_gains(old canvas.ids, canvas.ids, 2.power(doublings), id)
+    }
+  }
 
   proof places.painting_is_in_place(canvas.ids)
   for done in 0..doublings {
     invariant canvas.has_rules_of(old canvas, 4.power(done))
     invariant stays_in_place(old canvas.ids, canvas.ids, 2.power(done))
+    invariant every id, region in old canvas.regions {
+      if style.is_weightless(region.label) {
+        never_gains(old canvas.ids, canvas.ids, 2.power(done), id)
+      }
+    }
 
     spec before = canvas.ids
     canvas.double()
     spec doubled = canvas.ids
     borders.reshape(edit canvas, style, edit rng)
+    proof places.shrinking_never_gains(old canvas.ids, before, doubled, canvas.ids, 2.power(done))
     proof places.nudging_stays_in_place(old canvas.ids, before, doubled, canvas.ids, 2.power(done))
   }
 }
@@ -199,10 +212,11 @@ fn Options.check(self) fails EnlargeError {
 fn number_labels<Label: Key + Copy + Owned>(labels: [Label]) -> Map<Label, LabelId> {
   claim every label in labels { result.has(label) }
   claim are_distinct(result)
+  claim every label, id in result { id < result.size and result.keys()[id] == label }
 
   var ids = Map<Label, LabelId>()
   for label in labels {
-    invariant every _, id in ids { id < ids.size }
+    invariant every known, id in ids { id < ids.size and ids.keys()[id] == known }
 
     if not ids.has(label) { ids[label] = ids.size }
   }

@@ -51,6 +51,24 @@ pub spec fn was_painted_near(
   }
 }
 
+// The region has no fine cell outside the blocks of its painted cells.
+pub spec fn never_gains(
+  painted: Grid<RegionId>,
+  fine: Grid<RegionId>,
+  scale: Int,
+  id: Int,
+) -> Bool {
+  opaque
+
+  every home: Cell {
+    every cell: Cell {
+      if fine.has(cell) and fine.at(cell) == id and is_by_block(cell, home, scale, 0) {
+        painted.has(home) and painted.at(home) == id
+      }
+    }
+  }
+}
+
 // A fine cell is in the block of the painted cell `home`, or at most `margin` cells outside it.
 pub spec fn is_by_block(cell: Cell, home: Cell, scale: Int, margin: Int) -> Bool {
   home.x * scale - margin <= cell.x < home.x * scale + scale + margin
@@ -84,6 +102,13 @@ pub spec fn is_nudged(doubled: Grid<RegionId>, after: Grid<RegionId>) -> Bool {
   }
 }
 
+// Each cell that the region has `after` a change was already its own.
+pub spec fn only_shrinks(before: Grid<RegionId>, after: Grid<RegionId>, id: Int) -> Bool {
+  every cell: Cell {
+    if after.has(cell) and after.at(cell) == id { before.has(cell) and before.at(cell) == id }
+  }
+}
+
 // Each block of two by two has a cell that hasn't changed.
 pub spec fn keeps_anchors(doubled: Grid<RegionId>, after: Grid<RegionId>) -> Bool {
   every corner: Cell {
@@ -107,6 +132,7 @@ pub spec fn block_at(corner: Cell) -> [Cell; 4] {
 
 pub proof fn painting_is_in_place(painted: Grid<RegionId>) {
   claim stays_in_place(painted, painted, 1)
+  claim every id: Int { never_gains(painted, painted, 1, id) }
 }
 
 pub proof fn nudging_stays_in_place(
@@ -148,6 +174,32 @@ pub proof fn nudging_stays_in_place(
     } by {
       prove before.has(other.parent()) and doubled.at(other) == before.at(other.parent())
       prove was_painted_near(painted, other.parent(), scale, doubled.at(other))
+    }
+  }
+}
+
+pub proof fn shrinking_never_gains(
+  painted: Grid<RegionId>,
+  before: Grid<RegionId>,
+  doubled: Grid<RegionId>,
+  after: Grid<RegionId>,
+  scale: Int,
+) {
+  require doubled.is_double_of(before)
+  claim every id: Int {
+    if never_gains(painted, before, scale, id) and only_shrinks(doubled, after, id) {
+      never_gains(painted, after, 2 * scale, id)
+    }
+  } by {
+    prove every home: Cell {
+      every cell: Cell {
+        if after.has(cell) and after.at(cell) == id and is_by_block(cell, home, 2 * scale, 0) {
+          painted.has(home) and painted.at(home) == id
+        }
+      }
+    } by {
+      prove before.has(cell.parent()) and before.at(cell.parent()) == id
+      prove is_by_block(cell.parent(), home, scale, 0)
     }
   }
 }

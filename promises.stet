@@ -105,3 +105,16 @@ pub spec fn are_kept_apart<Label: Key + Copy + Owned>(
     }
   }
 }
+
+// A region whose label has a weight of 0 lies wholly within the ground where it was painted.
+pub spec fn Enlarged.holds_back_weightless<Label: Key + Copy + Owned>(
+  self,
+  options: Options<Label>,
+  scale: Int,
+) -> Bool {
+  every id, region in @regions {
+    if options.weights.get(region.label) is some(weight) and weight == 0.0 {
+      never_gains(@painted_region_ids, @region_ids, scale, id)
+    }
+  }
+}

@@ -40,6 +40,17 @@ fn random_options(edit rng: random.Rng) -> Options<Int> {
   }
 }
 
+// The maps that one seed gives for each number of doublings, from 0 to `last`.
+fn stages(painted: Grid<Int>, last: Size, seed: u64, options: Options<Int>) -> List<Enlarged<Int>> {
+  var maps = List<Enlarged<Int>>()
+  for doublings in 0..=last {
+    var rng = random.new(seed)
+    maps.push(labelmap.enlarge(painted, doublings, edit rng, options))
+  }
+
+  maps
+}
+
 fn count_cells(ids: Grid<u32>, id: Int) -> Int {
   ids.rows.sum(row => row.count(each => each == id))
 }
@@ -183,6 +194,25 @@ test "only the ratio of two weights matters, and the default is 1" {
 test "a label of weight 0 never gains a cell" {
   map = enlarge_text(coast, 2, weighted(0.0, each(0.0, 1.0)))
   expect map.labels.rows.all(row => not row[16..].has('~'))
+}
+
+test "on any map, a label of weight 0 gains no cell at any doubling" (seed: u64) {
+  var rng = random.new(seed)
+  painted = Grid.of_rows(survey.random_map(edit rng))
+  weightless = rng.below(2)
+  var options = random_options(edit rng)
+  options.weights[weightless] = [0.0, -0.0][rng.below(2)]
+
+  maps = stages(painted, 3, seed, options)
+  for stage in 1..maps.size {
+    for y, row in maps[stage].labels.rows {
+      for x, label in row {
+        if label == weightless {
+          expect maps[stage - 1].labels.rows[y / 2][x / 2] == weightless
+        }
+      }
+    }
+  }
 }
 
 test "a weight that's negative or isn't finite is refused" {
