@@ -6,6 +6,7 @@ part proofs/loosening
 import random
 
 import ./canvas { Canvas }
+import ./contacts { keeps_contacts }
 import ./grid { Cell, Grid }
 import ./places {
   block_at, is_freshly_doubled, is_in_reach, is_nudged, keeps_anchors, only_shrinks, starts_block,
@@ -37,6 +38,7 @@ type LooseCell { cell: Cell, candidates: [RegionId; 3] }
 pub fn reshape(edit canvas: Canvas, style: Style, edit rng: random.Rng) {
   proved require is_freshly_doubled(canvas.ids)
   claim canvas.has_rules_of(old canvas, 1)
+  claim keeps_contacts(old canvas.ids, canvas.ids)
   claim is_nudged(old canvas.ids, canvas.ids) and keeps_anchors(old canvas.ids, canvas.ids)
   claim style.holds_back_weightless(old canvas, canvas.ids)
 
@@ -45,6 +47,7 @@ pub fn reshape(edit canvas: Canvas, style: Style, edit rng: random.Rng) {
   // The first pass is pure noise, which breaks up straight lines, and the others smooth it.
   for cohesion in [1.0, style.cohesion(), style.cohesion()] {
     invariant are_loose_in(old canvas.ids, cells) and leave_anchors(old canvas.ids, cells)
+    invariant keeps_contacts(old canvas.ids, canvas.ids)
     invariant is_nudged(old canvas.ids, canvas.ids)
     invariant differs_only_in(old canvas.ids, canvas.ids, cells)
     invariant style.holds_back_weightless(old canvas, canvas.ids)
@@ -52,6 +55,7 @@ pub fn reshape(edit canvas: Canvas, style: Style, edit rng: random.Rng) {
     // In a fixed order, the top of a region would use up all the area that it may gain or lose.
     rng.shuffle(edit cells)
     for loose in cells {
+      invariant keeps_contacts(old canvas.ids, canvas.ids)
       invariant is_nudged(old canvas.ids, canvas.ids)
       invariant differs_only_in(old canvas.ids, canvas.ids, cells)
       invariant style.holds_back_weightless(old canvas, canvas.ids)
@@ -59,7 +63,9 @@ pub fn reshape(edit canvas: Canvas, style: Style, edit rng: random.Rng) {
       rival = loose.pick_rival(canvas.ids, edit rng) else continue
       if happens(style.chance_to_adopt(canvas, loose.cell, rival, cohesion), edit rng) {
         prove not style.is_weightless(canvas.label_at(rival))
+        spec before = canvas.ids
         _ = canvas.try_adopt(loose.cell, rival)
+        proof contacts.contacts_carry_over(old canvas.ids, before, canvas.ids)
       }
     }
   }

@@ -1,13 +1,20 @@
 // The map while it's being enlarged. It can only be changed by `double` and `try_adopt`, which keep
 // the package's rules whatever is asked of them.
 
-part proofs/adopting, proofs/doubling
+part proofs/adopting, proofs/doubling, proofs/meeting
 
 import ./area { AreaRange, is_within }
+import ./contacts {
+  adds_no_contacts, beyond_bottom, beyond_left, beyond_right, beyond_top, cells_make_contact,
+  keeps_borders, keeps_contacts, meet, owner_of, share_border, touch,
+}
 import ./grid { Cell, Grid }
 import ./paths { are_connected, connection_laws, connections_carry_over }
 import ./regions { RegionId, area_of, has_only_ids_below, has_whole_regions }
-import ./ring { Ring, is_beside, is_connected_around, keeps_layout }
+import ./ring {
+  Ring, arc_has_one_owner, are_at, are_owners_of, border_around, is_beside, is_connected_around,
+  is_safe_change, keeps_layout, loser_keeps_border, meet_around, winner_already_meets,
+}
 
 // The caller's labels are numbered from 0.
 pub type LabelId = Size
@@ -33,13 +40,6 @@ pub spec fn ForbiddenContact.is_in(
     and @cell.is_next_to(@neighbor)
     and forbids(forbidden, label_of(regions, ids.at(@cell)), label_of(regions, ids.at(@neighbor)))
 }
-
-// What's beyond each side of the map counts as a label of its own. A region's borders are kept, so
-// one that reaches a side goes on reaching it.
-const beyond_top = -1
-const beyond_bottom = -2
-const beyond_left = -3
-const beyond_right = -4
 
 pub type RegionState {
   pub readonly label: LabelId,
@@ -169,10 +169,12 @@ pub spec fn Canvas.has_rules_of(self, earlier: Canvas, growth: Int) -> Bool {
 
 pub fn Canvas.double(edit self) {
   claim @has_rules_of(old self, 4) and @ids.is_double_of(old @ids)
+  claim keeps_contacts(old @ids, @ids)
 
   spec before = @ids
   @ids = @ids.doubled()
   proof doubling_keeps_neighbors(before, @ids)
+  proof doubling_keeps_contacts(before, @ids)
   proof doubling_cuts_nothing(before, @ids)
   prove every id in 0..@regions.size { area_of(@ids, id) == 4 * area_of(before, id) } by {
     doubling_quadruples_area(before, @ids, id)
@@ -185,6 +187,7 @@ pub fn Canvas.double(edit self) {
 pub fn Canvas.try_adopt(edit self, cell: Cell, neighbor: Cell) -> Bool {
   require @ids.has(cell), @ids.has(neighbor), cell.is_next_to(neighbor)
   claim @has_rules_of(old self, 1)
+  claim keeps_contacts(old @ids, @ids)
   claim differs_only_at(old @ids, @ids, cell)
   claim @ids.at(cell) == (old @ids).at(if result { neighbor } else { cell })
 
@@ -200,6 +203,7 @@ pub fn Canvas.try_adopt(edit self, cell: Cell, neighbor: Cell) -> Bool {
   proof arc_is_one_region(@ids, @regions, cell, surroundings, proposed)
   spec before = @ids
   @ids.set(cell, winner)
+  proof adopting_keeps_contacts(before, @ids, @regions, cell, neighbor, surroundings)
   proof adopting_cuts_nothing(before, @ids, @regions, cell, neighbor, surroundings)
   @regions[loser] = shrunk
   @regions[winner] = grown

@@ -13,6 +13,7 @@ import random
 import ./area { is_within }
 import ./borders { Style }
 import ./canvas { Canvas, LabelId, LabelPairs, RegionState }
+import ./contacts { keeps_contacts }
 import ./grid
 import ./places { never_gains, stays_in_place }
 import ./regions { area_of, ids_match_connections, max_cells }
@@ -114,6 +115,7 @@ pub fn enlarge<Label: Key + Copy + Owned>(
       and stays_in_place(result.painted_region_ids, result.region_ids, 2.power(doublings))
   }
 
+  claim if succeeds { keeps_contacts(result.painted_region_ids, result.region_ids) }
   claim if succeeds { result.holds_back_weightless(options, 2.power(doublings)) }
 
   check_size(painted.width * painted.height, doublings)
@@ -153,6 +155,7 @@ pub fn enlarge<Label: Key + Copy + Owned>(
 
 fn grow(edit canvas: Canvas, doublings: Size, style: Style, edit rng: random.Rng) {
   claim canvas.has_rules_of(old canvas, 4.power(doublings))
+  claim keeps_contacts(old canvas.ids, canvas.ids)
   claim stays_in_place(old canvas.ids, canvas.ids, 2.power(doublings))
   claim every id, region in old canvas.regions {
     if style.is_weightless(region.label) {
@@ -163,6 +166,7 @@ fn grow(edit canvas: Canvas, doublings: Size, style: Style, edit rng: random.Rng
   proof places.painting_is_in_place(canvas.ids)
   for done in 0..doublings {
     invariant canvas.has_rules_of(old canvas, 4.power(done))
+    invariant keeps_contacts(old canvas.ids, canvas.ids)
     invariant stays_in_place(old canvas.ids, canvas.ids, 2.power(done))
     invariant every id, region in old canvas.regions {
       if style.is_weightless(region.label) {
@@ -174,6 +178,8 @@ fn grow(edit canvas: Canvas, doublings: Size, style: Style, edit rng: random.Rng
     canvas.double()
     spec doubled = canvas.ids
     borders.reshape(edit canvas, style, edit rng)
+    proof contacts.contacts_carry_over(old canvas.ids, before, doubled)
+    proof contacts.contacts_carry_over(old canvas.ids, doubled, canvas.ids)
     proof places.shrinking_never_gains(old canvas.ids, before, doubled, canvas.ids, 2.power(done))
     proof places.nudging_stays_in_place(old canvas.ids, before, doubled, canvas.ids, 2.power(done))
   }

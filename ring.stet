@@ -1,6 +1,8 @@
 // Decides from the eight cells around a cell whether it can change its label without changing the
 // map's layout.
 
+part proofs/surroundings
+
 // The labels around a cell, clockwise. Each shares an edge with the next, and those at even
 // positions also share one with the center.
 //
@@ -30,6 +32,8 @@ pub fn keeps_layout(ring: Ring, current: Int, proposed: Int) -> Bool {
       and is_connected_around(ring, proposed)
   }
 
+  claim if result { is_safe_change(ring, current, proposed) }
+
   current != proposed
     and is_one_arc(ring, current)
     and is_one_arc(ring, proposed)
@@ -40,6 +44,7 @@ pub fn keeps_layout(ring: Ring, current: Int, proposed: Int) -> Bool {
 // connected with or without the center, so losing it cuts nothing and gaining it joins nothing.
 fn is_one_arc(ring: Ring, label: Int) -> Bool {
   claim if result { is_beside(ring, label) and is_connected_around(ring, label) }
+  claim if result { is_unbroken(ring, label) }
 
   var arcs = 0
   for at in 0..8 {
@@ -57,6 +62,9 @@ pub fn is_beside(ring: Ring, label: Int) -> Bool {
 // Whether the region that loses the center still borders the neighbor on this side afterward.
 // Without this, a pass from land to forest could close, though neither of them would be cut.
 fn keeps_border(ring: Ring, side: Size, current: Int, proposed: Int) -> Bool {
+  require side < 8
+  claim if result { is_side_kept(ring, side, current, proposed) }
+
   ring[side] == current
     or ring[side] == proposed
     or label_after_arc(ring, side, clockwise) == current
@@ -68,6 +76,9 @@ const counterclockwise = 7
 
 // Walks around the ring from `start`, and returns the first label that's different.
 fn label_after_arc(ring: Ring, start: Size, direction: Size) -> Int? {
+  require start < 8, direction == clockwise or direction == counterclockwise
+  claim if result is some(label) { leads_to(ring, start, direction, label) }
+
   for distance in 1..8 {
     label = ring[(start + distance * direction) % 8]
     if label != ring[start] { return label }

@@ -16,7 +16,7 @@ spec fn is_ring_of(ids: Grid<RegionId>, regions: [RegionState], center: Cell, ri
     if ids.has(around(center, at)) {
       ring[at] == label_of(regions, ids.at(around(center, at)))
     } else {
-      ring[at] < 0
+      ring[at] == owner_of(ids, around(center, at))
     }
   }
 }
@@ -74,6 +74,11 @@ spec fn differs_only_at(before: Grid<RegionId>, after: Grid<RegionId>, center: C
   }
 }
 
+// A side of the center that has this label, if any does.
+spec fn side_with(ring: Ring, label: Int) -> Int {
+  if ring[0] == label { 0 } else if ring[2] == label { 2 } else if ring[4] == label { 4 } else { 6 }
+}
+
 proof fn adopting_cuts_nothing(
   before: Grid<RegionId>,
   after: Grid<RegionId>,
@@ -90,16 +95,7 @@ proof fn adopting_cuts_nothing(
   claim has_whole_regions(after)
 
   label = regions[before.at(center)].label
-  side = if ring[0] == label {
-    0
-  } else if ring[2] == label {
-    2
-  } else if ring[4] == label {
-    4
-  } else {
-    6
-  }
-
+  side = side_with(ring, label)
   prove every cell: Cell {
     if before.links(center, cell) { are_connected(after, around(center, side), cell) }
   } by {
