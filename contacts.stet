@@ -72,6 +72,55 @@ pub spec fn adds_no_contacts(before: Grid<RegionId>, after: Grid<RegionId>) -> B
   }
 }
 
+pub spec type Side = top | bottom | left | right
+
+pub spec fn is_on_side(ids: Grid<RegionId>, cell: Cell, side: Side) -> Bool {
+  ids.has(cell) and match side {
+    :top => cell.y == 0
+    :bottom => cell.y == ids.height - 1
+    :left => cell.x == 0
+    :right => cell.x == ids.width - 1
+  }
+}
+
+pub spec fn reaches(ids: Grid<RegionId>, id: RegionId, side: Side) -> Bool {
+  opaque
+
+  any cell: Cell { is_on_side(ids, cell, side) and ids.at(cell) == id }
+}
+
+pub spec fn keeps_sides(before: Grid<RegionId>, after: Grid<RegionId>) -> Bool {
+  opaque
+
+  every id: RegionId {
+    every side: Side { reaches(after, id, side) == reaches(before, id, side) }
+  }
+}
+
+// No step, even a diagonal one, leads from the regions `inside` to anywhere but the `wall`. So an
+// island encloses its lake, along with any islets in that.
+pub spec fn encloses(ids: Grid<RegionId>, wall: [RegionId], inside: [RegionId]) -> Bool {
+  opaque
+
+  every from: Cell {
+    every to: Cell {
+      if ids.has(from) and inside.has(ids.at(from)) and touch(from, to) {
+        ids.has(to) and (inside.has(ids.at(to)) or wall.has(ids.at(to)))
+      }
+    }
+  }
+}
+
+pub spec fn keeps_enclosures(before: Grid<RegionId>, after: Grid<RegionId>) -> Bool {
+  opaque
+
+  every wall: List<RegionId> {
+    every inside: List<RegionId> {
+      if encloses(before, wall, inside) { encloses(after, wall, inside) }
+    }
+  }
+}
+
 pub proof fn contacts_carry_over(
   first: Grid<RegionId>,
   second: Grid<RegionId>,
@@ -90,5 +139,79 @@ pub proof fn cells_make_contact(ids: Grid<RegionId>, a: Cell, b: Cell) {
   claim meet(ids, first, second) and meet(ids, second, first)
   claim if a.is_next_to(b) {
     share_border(ids, first, second) and share_border(ids, second, first)
+  }
+}
+
+pub proof fn sides_are_kept(before: Grid<RegionId>, after: Grid<RegionId>) {
+  require keeps_contacts(before, after)
+  claim keeps_sides(before, after)
+
+  prove every id: RegionId {
+    every side: Side { reaches(after, id, side) == reaches(before, id, side) }
+  } by {
+    reaching_is_contact(before, id, side)
+    reaching_is_contact(after, id, side)
+  }
+}
+
+spec fn beyond(side: Side) -> Int {
+  match side {
+    :top => beyond_top
+    :bottom => beyond_bottom
+    :left => beyond_left
+    :right => beyond_right
+  }
+}
+
+proof fn reaching_is_contact(ids: Grid<RegionId>, id: RegionId, side: Side) {
+  claim reaches(ids, id, side) == share_border(ids, id, beyond(side))
+  claim reaches(ids, id, side) == meet(ids, id, beyond(side))
+
+  prove every cell: Cell {
+    if is_on_side(ids, cell, side) and ids.at(cell) == id {
+      share_border(ids, id, beyond(side)) and meet(ids, id, beyond(side))
+    }
+  } by {
+    cells_make_contact(ids, cell, match side {
+      :top => Cell { ..cell, y: -1 }
+      :bottom => Cell { ..cell, y: ids.height }
+      :left => Cell { ..cell, x: -1 }
+      :right => Cell { ..cell, x: ids.width }
+    })
+  }
+}
+
+// A way out would be a new contact.
+pub proof fn enclosures_are_kept(before: Grid<RegionId>, after: Grid<RegionId>) {
+  require adds_no_contacts(before, after)
+  claim keeps_enclosures(before, after)
+
+  prove every wall: List<RegionId> {
+    every inside: List<RegionId> {
+      if encloses(before, wall, inside) { encloses(after, wall, inside) }
+    }
+  } by {
+    enclosure_is_kept(before, after, wall, inside)
+  }
+}
+
+proof fn enclosure_is_kept(
+  before: Grid<RegionId>,
+  after: Grid<RegionId>,
+  wall: [RegionId],
+  inside: [RegionId],
+) {
+  require adds_no_contacts(before, after), encloses(before, wall, inside)
+  claim encloses(after, wall, inside)
+
+  prove every from: Cell {
+    every to: Cell {
+      if after.has(from) and inside.has(after.at(from)) and touch(from, to) {
+        after.has(to) and (inside.has(after.at(to)) or wall.has(after.at(to)))
+      }
+    }
+  } by {
+    cells_make_contact(after, from, to)
+    prove owner_of(after, to) == after.at(from) or meet(before, after.at(from), owner_of(after, to))
   }
 }

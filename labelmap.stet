@@ -13,7 +13,7 @@ import random
 import ./area { is_within }
 import ./borders { Style }
 import ./canvas { Canvas, LabelId, LabelPairs, RegionState }
-import ./contacts { keeps_contacts }
+import ./contacts { keeps_contacts, keeps_enclosures, keeps_sides }
 import ./grid
 import ./places { never_gains, stays_in_place }
 import ./regions { area_of, ids_match_connections, max_cells }
@@ -116,6 +116,11 @@ pub fn enlarge<Label: Key + Copy + Owned>(
   }
 
   claim if succeeds { keeps_contacts(result.painted_region_ids, result.region_ids) }
+  claim if succeeds { keeps_sides(result.painted_region_ids, result.region_ids) }
+  claim if succeeds {
+    keeps_enclosures(result.painted_region_ids, result.region_ids)
+  }
+
   claim if succeeds { result.holds_back_weightless(options, 2.power(doublings)) }
 
   check_size(painted.width * painted.height, doublings)
@@ -140,6 +145,8 @@ pub fn enlarge<Label: Key + Copy + Owned>(
   fine_labels = canvas.ids.map(id => labels[id])
   proof regions.whole_and_separate_is_exact(painted, found.ids)
   proof regions.whole_and_separate_is_exact(fine_labels, canvas.ids)
+  proof contacts.sides_are_kept(found.ids, canvas.ids)
+  proof contacts.enclosures_are_kept(found.ids, canvas.ids)
   Enlarged {
     labels: fine_labels,
     regions: List.filled_by(labels.size, id => Region {

@@ -97,6 +97,30 @@ test "a painted cell keeps some of its ground, and spreads no further than the n
   }
 }
 
+// The sea, an island, its lake, an islet in that, and the islet's pond.
+const nested = """
+  ~~~~~~~~~
+  ~.......~
+  ~.~~~~~.~
+  ~.~...~.~
+  ~.~.~.~.~
+  ~.~...~.~
+  ~.~~~~~.~
+  ~.......~
+  ~~~~~~~~~
+  """
+
+test "a lake stays inside its island, however hard either one pushes" {
+  (water, land) = each((1.0, 0.0), (0.0, 1.0), (1.0, 1.0))
+  area = AreaRange { min_percent: 0, max_percent: Int.max_value() }
+  options = Options { ..weighted(water, land), area, roughness: 1.0 }
+  ids = enlarge_text(nested, 5, options).region_ids.rows
+
+  expect survey.contacts(ids)
+    == Set.of([(0, 1), (1, 0), (1, 2), (2, 1), (2, 3), (3, 2), (3, 4), (4, 3)])
+  expect survey.sides(ids).all(side => side.keys() == [0])
+}
+
 test "no doublings give the painting back, with its regions" {
   map = enlarge_text("~.~\n~..", 0)
   expect map.labels.rows == labelmap.parse("~.~\n~..").rows
