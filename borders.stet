@@ -6,7 +6,7 @@ part proofs/loosening
 import random
 
 import ./canvas { Canvas }
-import ./contacts { keeps_contacts }
+import ./contacts
 import ./grid { Cell, Grid }
 import ./places {
   block_at, is_freshly_doubled, is_in_reach, is_nudged, keeps_anchors, only_shrinks, starts_block,
@@ -38,7 +38,7 @@ type LooseCell { cell: Cell, candidates: [RegionId; 3] }
 pub fn reshape(edit canvas: Canvas, style: Style, edit rng: random.Rng) {
   proved require is_freshly_doubled(canvas.ids)
   claim canvas.has_rules_of(old canvas, 1)
-  claim keeps_contacts(old canvas.ids, canvas.ids)
+  claim canvas.has_contacts_of(old canvas)
   claim is_nudged(old canvas.ids, canvas.ids) and keeps_anchors(old canvas.ids, canvas.ids)
   claim style.holds_back_weightless(old canvas, canvas.ids)
 
@@ -47,7 +47,7 @@ pub fn reshape(edit canvas: Canvas, style: Style, edit rng: random.Rng) {
   // The first pass is pure noise, which breaks up straight lines, and the others smooth it.
   for cohesion in [1.0, style.cohesion(), style.cohesion()] {
     invariant are_loose_in(old canvas.ids, cells) and leave_anchors(old canvas.ids, cells)
-    invariant keeps_contacts(old canvas.ids, canvas.ids)
+    invariant canvas.has_contacts_of(old canvas)
     invariant is_nudged(old canvas.ids, canvas.ids)
     invariant differs_only_in(old canvas.ids, canvas.ids, cells)
     invariant style.holds_back_weightless(old canvas, canvas.ids)
@@ -55,7 +55,7 @@ pub fn reshape(edit canvas: Canvas, style: Style, edit rng: random.Rng) {
     // In a fixed order, the top of a region would use up all the area that it may gain or lose.
     rng.shuffle(edit cells)
     for loose in cells {
-      invariant keeps_contacts(old canvas.ids, canvas.ids)
+      invariant canvas.has_contacts_of(old canvas)
       invariant is_nudged(old canvas.ids, canvas.ids)
       invariant differs_only_in(old canvas.ids, canvas.ids, cells)
       invariant style.holds_back_weightless(old canvas, canvas.ids)

@@ -167,9 +167,26 @@ pub spec fn Canvas.has_rules_of(self, earlier: Canvas, growth: Int) -> Bool {
     }
 }
 
+// Regions of one label can only meet at a corner. Those that did still do.
+pub spec fn keeps_corner_links(
+  before: Grid<RegionId>,
+  after: Grid<RegionId>,
+  regions: [RegionState],
+) -> Bool {
+  every a, first in regions {
+    every b, second in regions {
+      if a != b and first.label == second.label and meet(before, a, b) { meet(after, a, b) }
+    }
+  }
+}
+
+pub spec fn Canvas.has_contacts_of(self, earlier: Canvas) -> Bool {
+  keeps_contacts(earlier.ids, @ids) and keeps_corner_links(earlier.ids, @ids, earlier.regions)
+}
+
 pub fn Canvas.double(edit self) {
   claim @has_rules_of(old self, 4) and @ids.is_double_of(old @ids)
-  claim keeps_contacts(old @ids, @ids)
+  claim @has_contacts_of(old self)
 
   spec before = @ids
   @ids = @ids.doubled()
@@ -187,7 +204,7 @@ pub fn Canvas.double(edit self) {
 pub fn Canvas.try_adopt(edit self, cell: Cell, neighbor: Cell) -> Bool {
   require @ids.has(cell), @ids.has(neighbor), cell.is_next_to(neighbor)
   claim @has_rules_of(old self, 1)
-  claim keeps_contacts(old @ids, @ids)
+  claim @has_contacts_of(old self)
   claim differs_only_at(old @ids, @ids, cell)
   claim @ids.at(cell) == (old @ids).at(if result { neighbor } else { cell })
 

@@ -13,7 +13,7 @@ import random
 import ./area { is_within }
 import ./borders { Style }
 import ./canvas { Canvas, LabelId, LabelPairs, RegionState }
-import ./contacts { keeps_contacts, keeps_enclosures, keeps_sides }
+import ./contacts { keeps_contacts, keeps_enclosures, keeps_sides, meet }
 import ./grid
 import ./places { never_gains, stays_in_place }
 import ./regions { area_of, ids_match_connections, max_cells }
@@ -121,6 +121,7 @@ pub fn enlarge<Label: Key + Copy + Owned>(
     keeps_enclosures(result.painted_region_ids, result.region_ids)
   }
 
+  claim if succeeds { result.keeps_corner_links() }
   claim if succeeds { result.holds_back_weightless(options, 2.power(doublings)) }
 
   check_size(painted.width * painted.height, doublings)
@@ -162,7 +163,7 @@ pub fn enlarge<Label: Key + Copy + Owned>(
 
 fn grow(edit canvas: Canvas, doublings: Size, style: Style, edit rng: random.Rng) {
   claim canvas.has_rules_of(old canvas, 4.power(doublings))
-  claim keeps_contacts(old canvas.ids, canvas.ids)
+  claim canvas.has_contacts_of(old canvas)
   claim stays_in_place(old canvas.ids, canvas.ids, 2.power(doublings))
   claim every id, region in old canvas.regions {
     if style.is_weightless(region.label) {
@@ -173,7 +174,7 @@ fn grow(edit canvas: Canvas, doublings: Size, style: Style, edit rng: random.Rng
   proof places.painting_is_in_place(canvas.ids)
   for done in 0..doublings {
     invariant canvas.has_rules_of(old canvas, 4.power(done))
-    invariant keeps_contacts(old canvas.ids, canvas.ids)
+    invariant canvas.has_contacts_of(old canvas)
     invariant stays_in_place(old canvas.ids, canvas.ids, 2.power(done))
     invariant every id, region in old canvas.regions {
       if style.is_weightless(region.label) {

@@ -118,3 +118,15 @@ pub spec fn Enlarged.holds_back_weightless<Label: Key + Copy + Owned>(
     }
   }
 }
+
+// Two regions of one label meet at a corner exactly if they did in the painting. So each label
+// keeps its number of regions even for someone who counts a corner as a connection.
+pub spec fn Enlarged.keeps_corner_links<Label: Key + Copy + Owned>(self) -> Bool {
+  every a, first in @regions {
+    every b, second in @regions {
+      if a != b and first.label == second.label {
+        meet(@region_ids, a, b) == meet(@painted_region_ids, a, b)
+      }
+    }
+  }
+}

@@ -23,11 +23,17 @@ proof fn child_keeps_owner(before: Grid<RegionId>, after: Grid<RegionId>, cell: 
 proof fn doubling_keeps_contacts(before: Grid<RegionId>, after: Grid<RegionId>) {
   require after.is_double_of(before)
   claim keeps_contacts(before, after)
+  claim every first: Int {
+    every second: Int {
+      if meet(before, first, second) { meet(after, first, second) }
+    }
+  }
 
   prove every a: Cell {
     every b: Cell {
-      if a.is_next_to(b) and (before.has(a) or before.has(b)) {
-        share_border(after, owner_of(before, a), owner_of(before, b))
+      if touch(a, b) and (before.has(a) or before.has(b)) {
+        meet(after, owner_of(before, a), owner_of(before, b))
+          and (not a.is_next_to(b) or share_border(after, owner_of(before, a), owner_of(before, b)))
       }
     }
   } by {
@@ -140,7 +146,7 @@ proof fn adopting_keeps_contacts(
     label_of(regions, before.at(center)),
     label_of(regions, after.at(center)),
   )
-  claim keeps_contacts(before, after)
+  claim keeps_contacts(before, after) and keeps_corner_links(before, after, regions)
 
   (loser, winner) = (before.at(center), after.at(center))
   (current, proposed) = (label_of(regions, loser), label_of(regions, winner))
@@ -179,6 +185,7 @@ proof fn adopting_keeps_contacts(
 
   other_borders_are_kept(before, after, center, owners)
   other_contacts_are_old(before, after, center, owners)
+  center_is_no_corner_link(before, after, regions, center)
 }
 
 // Only a border along one of the center's edges could close.
@@ -261,5 +268,37 @@ proof fn other_contacts_are_old(
     }
   } by {
     cells_make_contact(before, a, b)
+  }
+}
+
+proof fn center_is_no_corner_link(
+  before: Grid<RegionId>,
+  after: Grid<RegionId>,
+  regions: [RegionState],
+  center: Cell,
+) {
+  require differs_only_at(before, after, center), before.has(center)
+  require every at in 0..8 {
+    if before.get(around(center, at)) is some(id) and id != before.at(center) {
+      label_of(regions, id) != label_of(regions, before.at(center))
+    }
+  }
+
+  claim keeps_corner_links(before, after, regions)
+
+  prove every cell: Cell {
+    if before.has(cell) and touch(center, cell) and before.at(cell) != before.at(center) {
+      label_of(regions, before.at(cell)) != label_of(regions, before.at(center))
+    }
+  }
+
+  prove every a: Cell {
+    every b: Cell {
+      if before.has(a) and before.has(b) and touch(a, b) and a != center and b != center {
+        meet(after, before.at(a), before.at(b))
+      }
+    }
+  } by {
+    cells_make_contact(after, a, b)
   }
 }
