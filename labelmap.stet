@@ -6,6 +6,8 @@
 
 pub module
 
+must terminate
+
 part promises
 
 import random

@@ -122,9 +122,12 @@ fn flood<Label: Equal + Copy + Owned>(
     }
 
     invariant has_spread(labels, ids, pending)
+    decreases area_of(ids, unassigned) + pending.size
 
+    spec work_left = area_of(ids, unassigned) + pending.size
     neighbors = cell.neighbors()
     for side, neighbor in neighbors {
+      invariant area_of(ids, unassigned) + pending.size == work_left
       invariant is_flooded_from(labels, old ids, ids, start, id)
       invariant every each in pending + [cell] {
         labels.get(each) == label and ids.at(each) == id and are_connected(labels, start, each)
