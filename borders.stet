@@ -5,8 +5,7 @@ part proofs/loosening
 
 import random
 
-import ./canvas { Canvas }
-import ./contacts
+import ./canvas { Canvas, contacts_carry_over }
 import ./grid { Cell, Grid }
 import ./places {
   block_at, is_freshly_doubled, is_in_reach, is_nudged, keeps_anchors, only_shrinks, starts_block,
@@ -19,6 +18,10 @@ pub data Style { roughness: F64, weights: List<F64> }
 // How much each surrounding cell multiplies the odds of its own label. It runs from 8 for the
 // smoothest map to about 1.1 for the roughest, on a curve that was chosen by eye.
 fn Style.cohesion(self) -> F64 { 8.0 / (1.0 + 6.0 * @roughness) }
+
+pub spec fn Style.weighs_labels_of(self, canvas: Canvas) -> Bool {
+  every region in canvas.regions { region.label < @weights.size }
+}
 
 pub spec fn Style.is_weightless(self, label: Int) -> Bool {
   0 <= label < @weights.size and @weights[label] == 0.0
@@ -36,7 +39,7 @@ pub spec fn Style.holds_back_weightless(self, before: Canvas, after: Grid<Region
 type LooseCell { cell: Cell, candidates: [RegionId; 3] }
 
 pub fn reshape(edit canvas: Canvas, style: Style, edit rng: random.Rng) {
-  proved require is_freshly_doubled(canvas.ids)
+  proved require is_freshly_doubled(canvas.ids), style.weighs_labels_of(canvas)
   claim canvas.has_rules_of(old canvas, 1)
   claim canvas.has_contacts_of(old canvas)
   claim is_nudged(old canvas.ids, canvas.ids) and keeps_anchors(old canvas.ids, canvas.ids)
@@ -63,9 +66,9 @@ pub fn reshape(edit canvas: Canvas, style: Style, edit rng: random.Rng) {
       rival = loose.pick_rival(canvas.ids, edit rng) else continue
       if happens(style.chance_to_adopt(canvas, loose.cell, rival, cohesion), edit rng) {
         prove not style.is_weightless(canvas.label_at(rival))
-        spec before = canvas.ids
+        spec before = canvas
         _ = canvas.try_adopt(loose.cell, rival)
-        proof contacts.contacts_carry_over(old canvas.ids, before, canvas.ids)
+        proof contacts_carry_over(old canvas, before, canvas)
       }
     }
   }
@@ -145,6 +148,8 @@ fn LooseCell.pick_rival(self, ids: Grid<RegionId>, edit rng: random.Rng) -> Cell
 }
 
 fn Style.chance_to_adopt(self, canvas: Canvas, cell: Cell, rival: Cell, cohesion: F64) -> F64 {
+  require canvas.ids.has(cell), canvas.ids.has(rival)
+  proved require @weighs_labels_of(canvas)
   claim if @is_weightless(canvas.label_at(rival)) { result == 0.0 }
 
   (current, proposed) = (canvas.label_at(cell), canvas.label_at(rival))

@@ -10,7 +10,9 @@ import ./contacts {
 }
 import ./grid { Cell, Grid }
 import ./paths { are_connected, connection_laws, connections_carry_over }
-import ./regions { RegionId, area_of, has_only_ids_below, has_whole_regions }
+import ./regions {
+  RegionId, area_of, has_only_ids_below, has_whole_regions, areas_are_bounded, max_cells,
+}
 import ./ring {
   Ring, arc_has_one_owner, are_at, are_owners_of, border_around, is_beside, is_connected_around,
   is_safe_change, keeps_layout, loser_keeps_border, meet_around, winner_already_meets,
@@ -43,8 +45,8 @@ pub spec fn ForbiddenContact.is_in(
 
 pub type RegionState {
   pub readonly label: LabelId,
-  pub readonly area: Int,
-  pub readonly nominal_area: Int,
+  pub readonly area: Size,
+  pub readonly nominal_area: Size,
   pub readonly range: AreaRange,
 }
   claim @area > 0 and is_within(@range, @area, @nominal_area)
@@ -56,11 +58,16 @@ pub fn RegionState.new(label: LabelId, area: Size, range: AreaRange) -> RegionSt
 }
 
 fn RegionState.doubled(self) -> RegionState {
+  proved require @area <= max_cells, @nominal_area <= max_cells
+
   RegionState { ..self, area: 4 * @area, nominal_area: 4 * @nominal_area }
 }
 
 // Returns none if the region would vanish, or its area would leave its range.
 fn RegionState.grown_by(self, cells: Int) -> RegionState? {
+  require -1 <= cells <= 1
+  proved require @area <= max_cells
+
   area = @area + cells
   if area > 0 and @range.allows(area, @nominal_area) { RegionState { ..self, area } } else { none }
 }
@@ -70,6 +77,7 @@ pub type Canvas {
   pub readonly regions: List<RegionState>,
   pub readonly forbidden: LabelPairs,
 }
+  claim @ids.width * @ids.height <= max_cells
   claim has_only_ids_below(@ids, @regions.size)
   claim has_no_joined_regions(@ids, @regions)
   claim has_whole_regions(@ids)
@@ -113,6 +121,7 @@ pub fn Canvas.new(
   take regions: List<RegionState>,
   take forbidden: LabelPairs,
 ) -> Canvas fails ForbiddenContact {
+  proved require ids.width * ids.height <= max_cells
   proved require has_only_ids_below(ids, regions.size)
   proved require has_no_joined_regions(ids, regions)
   proved require has_whole_regions(ids)
@@ -181,13 +190,23 @@ pub spec fn keeps_corner_links(
 }
 
 pub spec fn Canvas.has_contacts_of(self, earlier: Canvas) -> Bool {
+  opaque
+
   keeps_contacts(earlier.ids, @ids) and keeps_corner_links(earlier.ids, @ids, earlier.regions)
 }
 
+// No count would pass `max_cells` if the map had `growth` times as many cells.
+pub spec fn Canvas.can_grow_by(self, growth: Int) -> Bool {
+  @ids.width * @ids.height * growth <= max_cells
+    and every region in @regions { region.nominal_area * growth <= max_cells }
+}
+
 pub fn Canvas.double(edit self) {
+  proved require @can_grow_by(4)
   claim @has_rules_of(old self, 4) and @ids.is_double_of(old @ids)
   claim @has_contacts_of(old self)
 
+  proof areas_are_bounded(@ids)
   spec before = @ids
   @ids = @ids.doubled()
   proof doubling_keeps_neighbors(before, @ids)
@@ -208,6 +227,7 @@ pub fn Canvas.try_adopt(edit self, cell: Cell, neighbor: Cell) -> Bool {
   claim differs_only_at(old @ids, @ids, cell)
   claim @ids.at(cell) == (old @ids).at(if result { neighbor } else { cell })
 
+  proof areas_are_bounded(@ids)
   (loser, winner) = (@ids.at(cell), @ids.at(neighbor))
   shrunk = @regions[loser].grown_by(-1) else return false
   grown = @regions[winner].grown_by(1) else return false
@@ -229,6 +249,7 @@ pub fn Canvas.try_adopt(edit self, cell: Cell, neighbor: Cell) -> Bool {
 
 // Returns a neighbor of the cell that `label` may not touch.
 fn Canvas.forbidden_neighbor(self, cell: Cell, label: Int, forbidden: LabelPairs) -> Cell? {
+  require @ids.has(cell)
   claim if result is some(found) {
     @ids.has(found) and cell.is_next_to(found) and forbids(forbidden, label, @label_at(found))
   } else {

@@ -121,15 +121,6 @@ pub spec fn keeps_enclosures(before: Grid<RegionId>, after: Grid<RegionId>) -> B
   }
 }
 
-pub proof fn contacts_carry_over(
-  first: Grid<RegionId>,
-  second: Grid<RegionId>,
-  third: Grid<RegionId>,
-) {
-  require keeps_contacts(first, second), keeps_contacts(second, third)
-  claim keeps_contacts(first, third)
-}
-
 pub proof fn cells_make_contact(ids: Grid<RegionId>, a: Cell, b: Cell) {
   spec first = owner_of(ids, a)
   spec second = owner_of(ids, b)

@@ -5,6 +5,8 @@ pub data Cell { x: Int, y: Int }
 
 // The four cells that share an edge with this one. Some may be outside the grid.
 pub fn Cell.neighbors(self) -> [Cell; 4] {
+  require Int.min_value() < @x < Int.max_value(), Int.min_value() < @y < Int.max_value()
+
   [
     Cell { x: @x, y: @y - 1 },
     Cell { x: @x + 1, y: @y },
@@ -29,9 +31,7 @@ pub type Grid<T: Copy + Owned> {
   pub readonly width: Size,
   pub readonly height: Size,
   pub readonly rows: List<List<T>>,
-}
-  claim @width > 0 and @height > 0 and @rows.size == @height
-  claim every row in @rows { row.size == @width }
+} where width > 0 and height > 0 and rows.size == height and rows.all(row => row.size == width)
 
 Grid is Equal
 
@@ -95,6 +95,19 @@ pub fn Grid.set(edit self, cell: Cell, take value: T) {
 
 pub fn Grid.map<T: Copy + Owned, U: Copy + Owned>(self, convert: fn(T) -> U) -> Grid<U> {
   Grid { width: @width, height: @height, rows: @rows.map(row => row.map(convert)) }
+}
+
+// Replaces each position with the value that's there. With `map`, the closure's index couldn't be
+// proved to be in range.
+pub fn look_up<T: Copy + Owned>(positions: Grid<u32>, values: [T]) -> Grid<T> {
+  proved require every cell: Cell {
+    if positions.has(cell) { positions.at(cell) < values.size }
+  }
+
+  (width, height) = (positions.width, positions.height)
+  rows =
+    List.filled_by(height, y => List.filled_by(width, x => values[positions.at(Cell { x, y })]))
+  Grid { width, height, rows }
 }
 
 // Whether two cells of the grid share an edge, and hold the same value.

@@ -6,6 +6,7 @@
 
 pub module
 
+must not panic
 must terminate
 
 part promises
@@ -14,7 +15,7 @@ import random
 
 import ./area { is_within }
 import ./borders { Style }
-import ./canvas { Canvas, LabelId, LabelPairs, RegionState }
+import ./canvas { Canvas, LabelId, LabelPairs, RegionState, contacts_carry_over }
 import ./contacts { keeps_contacts, keeps_enclosures, keeps_sides, meet }
 import ./grid
 import ./places { never_gains, stays_in_place }
@@ -126,12 +127,13 @@ pub fn enlarge<Label: Key + Copy + Owned>(
   claim if succeeds { result.keeps_corner_links() }
   claim if succeeds { result.holds_back_weightless(options, 2.power(doublings)) }
 
-  check_size(painted.width * painted.height, doublings)
+  check_size(i128(painted.width) * painted.height, doublings)
   options.check()
 
   found = regions.find(painted)
   labels = found.first_cells.map(cell => painted.at(cell))
   painted_areas = found.areas()
+  proof regions.areas_are_bounded(found.ids)
   label_ids = number_labels(labels)
   states = List.filled_by(labels.size, id => {
     RegionState(label_ids[labels[id]], painted_areas[id], options.area_range(labels[id]))
@@ -145,7 +147,7 @@ pub fn enlarge<Label: Key + Copy + Owned>(
   weights = label_ids.keys().map(label => options.weights.get(label) else 1.0)
   grow(edit canvas, doublings, Style { roughness: options.roughness, weights }, edit rng)
 
-  fine_labels = canvas.ids.map(id => labels[id])
+  fine_labels = grid.look_up(canvas.ids, labels)
   proof regions.whole_and_separate_is_exact(painted, found.ids)
   proof regions.whole_and_separate_is_exact(fine_labels, canvas.ids)
   proof contacts.sides_are_kept(found.ids, canvas.ids)
@@ -164,6 +166,7 @@ pub fn enlarge<Label: Key + Copy + Owned>(
 }
 
 fn grow(edit canvas: Canvas, doublings: Size, style: Style, edit rng: random.Rng) {
+  proved require style.weighs_labels_of(canvas), canvas.can_grow_by(4.power(doublings))
   claim canvas.has_rules_of(old canvas, 4.power(doublings))
   claim canvas.has_contacts_of(old canvas)
   claim stays_in_place(old canvas.ids, canvas.ids, 2.power(doublings))
@@ -176,6 +179,7 @@ fn grow(edit canvas: Canvas, doublings: Size, style: Style, edit rng: random.Rng
   proof places.painting_is_in_place(canvas.ids)
   for done in 0..doublings {
     invariant canvas.has_rules_of(old canvas, 4.power(done))
+    invariant canvas.can_grow_by(4.power(doublings - done))
     invariant canvas.has_contacts_of(old canvas)
     invariant stays_in_place(old canvas.ids, canvas.ids, 2.power(done))
     invariant every id, region in old canvas.regions {
@@ -184,19 +188,32 @@ fn grow(edit canvas: Canvas, doublings: Size, style: Style, edit rng: random.Rng
       }
     }
 
-    spec before = canvas.ids
+    spec before = canvas
     canvas.double()
-    spec doubled = canvas.ids
+    spec doubled = canvas
     borders.reshape(edit canvas, style, edit rng)
-    proof contacts.contacts_carry_over(old canvas.ids, before, doubled)
-    proof contacts.contacts_carry_over(old canvas.ids, doubled, canvas.ids)
-    proof places.shrinking_never_gains(old canvas.ids, before, doubled, canvas.ids, 2.power(done))
-    proof places.nudging_stays_in_place(old canvas.ids, before, doubled, canvas.ids, 2.power(done))
+    proof contacts_carry_over(old canvas, before, doubled)
+    proof contacts_carry_over(old canvas, doubled, canvas)
+    proof places.shrinking_never_gains(
+      old canvas.ids,
+      before.ids,
+      doubled.ids,
+      canvas.ids,
+      2.power(done),
+    )
+    proof places.nudging_stays_in_place(
+      old canvas.ids,
+      before.ids,
+      doubled.ids,
+      canvas.ids,
+      2.power(done),
+    )
   }
 }
 
-fn check_size(painted_cells: Int, doublings: Int) fails EnlargeError {
+fn check_size(painted_cells: i128, doublings: Int) fails EnlargeError {
   require painted_cells > 0
+  claim if succeeds { 0 <= doublings < 32 }
   claim succeeds == (doublings >= 0 and painted_cells * 4.power(doublings) <= max_cells)
   claim if fails error {
     error == if doublings < 0 { :negative_doublings } else { :too_large }

@@ -75,6 +75,7 @@ pub spec fn area_of(ids: Grid<RegionId>, id: Int) -> Int {
 }
 
 pub fn find<Label: Equal + Copy + Owned>(labels: Grid<Label>) -> Regions {
+  proved require labels.width * labels.height <= max_cells
   claim has_separate_regions(labels, result.ids) and has_whole_regions(result.ids)
   claim has_labels_of_first_cells(labels, result.ids, result.first_cells)
   claim has_only_ids_below(result.ids, result.first_cells.size)
@@ -83,11 +84,13 @@ pub fn find<Label: Equal + Copy + Owned>(labels: Grid<Label>) -> Regions {
   for y in 0..labels.height {
     invariant has_spread(labels, ids, []) and is_assigned_before(ids, 0, y, first_cells.size)
     invariant has_labels_of_first_cells(labels, ids, first_cells)
+    invariant first_cells.size <= y * labels.width
     invariant is_reached_from(labels, ids, first_cells)
 
     for x in 0..labels.width {
       invariant has_spread(labels, ids, []) and is_assigned_before(ids, x, y, first_cells.size)
       invariant has_labels_of_first_cells(labels, ids, first_cells)
+      invariant first_cells.size <= y * labels.width + x
 
       cell = Cell { x, y }
       if ids.at(cell) != unassigned { continue }
@@ -148,15 +151,19 @@ fn flood<Label: Equal + Copy + Owned>(
 
 // Counts the cells of each region.
 pub fn Regions.areas(self) -> List<Int> {
+  proved require has_only_ids_below(@ids, @first_cells.size), @ids.width * @ids.height <= max_cells
   claim result.size == @first_cells.size
   claim every id, area in result { area == area_of(@ids, id) }
 
   var areas = List.filled(@first_cells.size, 0)
-  for row in @ids.rows {
+  for y, row in @ids.rows {
+    invariant every area in areas { area <= y * @ids.width }
+
     spec above = areas
     for x, found in row {
       invariant every id, area in areas { area == above[id] + row[..x].count(each => each == id) }
 
+      prove found == @ids.at(Cell { x, y })
       areas[found] += 1
     }
   }

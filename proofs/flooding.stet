@@ -90,3 +90,13 @@ pub proof fn whole_and_separate_is_exact<Label: Equal + Copy + Owned>(
   connections_carry_over(labels, ids, cell => cell)
   connected_cells_are_equal(ids)
 }
+
+pub proof fn areas_are_bounded(ids: Grid<RegionId>) {
+  claim every id: Int { 0 <= area_of(ids, id) <= ids.width * ids.height } by {
+    sum_bounds(ids.rows, row => row.count(each => each == id), 0, ids.width)
+  }
+
+  claim every cell: Cell {
+    if ids.has(cell) { area_of(ids, ids.at(cell)) > 0 }
+  }
+}

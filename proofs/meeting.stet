@@ -2,6 +2,13 @@
 
 part of canvas
 
+pub proof fn contacts_carry_over(first: Canvas, second: Canvas, third: Canvas) {
+  require second.has_contacts_of(first), third.has_contacts_of(second)
+  require second.regions.size == first.regions.size
+  require every id, region in second.regions { region.label == first.regions[id].label }
+  claim third.has_contacts_of(first)
+}
+
 // The child of `cell` that's nearest to the block of its neighbor.
 spec fn child_toward(cell: Cell, neighbor: Cell) -> Cell {
   require cell.x.abs() <= 1 << 57, cell.y.abs() <= 1 << 57
