@@ -111,7 +111,7 @@ fn flood<Label: Equal + Copy + Owned>(
   id: RegionId,
 ) {
   require id != unassigned, ids.has(start), ids.at(start) == unassigned
-  proved require has_spread(labels, ids, [])
+  proved require has_spread(labels, ids, []), labels.width * labels.height <= max_cells
   claim has_spread(labels, ids, [])
   claim is_flooded_from(labels, old ids, ids, start, id)
 
@@ -119,14 +119,19 @@ fn flood<Label: Equal + Copy + Owned>(
   label = labels.at(start)
   ids.set(start, id)
   var pending: List<Cell> = [start]
-  while pending.pop() is some(cell) {
+
+  // No cell is pending twice, so the list is empty before the count runs out. Unlike a `while`,
+  // this is seen to end by an importer who doesn't prove the package's claims.
+  proof areas_are_bounded(old ids)
+  for visited in 0..labels.width * labels.height {
     invariant every each in pending {
       labels.get(each) == label and ids.at(each) == id and are_connected(labels, start, each)
     }
 
     invariant has_spread(labels, ids, pending)
-    decreases area_of(ids, unassigned) + pending.size
+    invariant area_of(ids, unassigned) + pending.size + visited <= labels.width * labels.height
 
+    cell = pending.pop() else break
     spec work_left = area_of(ids, unassigned) + pending.size
     neighbors = cell.neighbors()
     for side, neighbor in neighbors {
