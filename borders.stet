@@ -132,12 +132,12 @@ inline fn loosen_block(
 // Picks a neighbor whose region the cell could move to, if there is one.
 fn LooseCell.pick_rival(self, ids: Grid<RegionId>, edit rng: random.Rng) -> Cell? {
   require ids.has(@cell)
-  claim if result is some(rival) {
-    ids.has(rival) and @cell.is_next_to(rival) and @candidates.has(ids.at(rival))
-  }
+  claim if result is some(rival) { @can_join(ids, rival) }
 
   var rivals = [@cell; 4], count = 0
   for neighbor in @cell.neighbors() {
+    invariant every at in 0..count { @can_join(ids, rivals[at]) }
+
     if ids.get(neighbor) is some(id) and id != ids.at(@cell) and @candidates.has(id) {
       rivals[count] = neighbor
       count += 1

@@ -12,6 +12,7 @@ import ./grid { Cell, Grid }
 import ./paths { are_connected, connection_laws, connections_carry_over }
 import ./regions {
   RegionId, area_of, has_only_ids_below, has_whole_regions, areas_are_bounded, max_cells,
+  ids_match_connections, whole_and_separate_is_exact,
 }
 import ./ring {
   Ring, arc_has_one_owner, are_at, are_owners_of, border_around, is_beside, is_connected_around,
@@ -89,6 +90,8 @@ pub spec fn label_of(regions: [RegionState], id: RegionId) -> Int {
 }
 
 pub spec fn has_no_joined_regions(ids: Grid<RegionId>, regions: [RegionState]) -> Bool {
+  opaque
+
   every a: Cell {
     every b: Cell {
       if ids.has(a) and ids.has(b) and a.is_next_to(b) and ids.at(a) != ids.at(b) {
@@ -103,6 +106,8 @@ pub spec fn has_no_forbidden_contact(
   regions: [RegionState],
   forbidden: LabelPairs,
 ) -> Bool {
+  opaque
+
   every a: Cell {
     every b: Cell {
       if ids.has(a) and ids.has(b) and a.is_next_to(b) {
@@ -206,10 +211,9 @@ pub fn Canvas.double(edit self) {
   claim @has_rules_of(old self, 4) and @ids.is_double_of(old @ids)
   claim @has_contacts_of(old self)
 
-  proof areas_are_bounded(@ids)
+  proof areas_fit(self)
   spec before = @ids
   @ids = @ids.doubled()
-  proof doubling_keeps_neighbors(before, @ids)
   proof doubling_keeps_contacts(before, @ids)
   proof doubling_cuts_nothing(before, @ids)
   prove every id in 0..@regions.size { area_of(@ids, id) == 4 * area_of(before, id) } by {
@@ -217,6 +221,8 @@ pub fn Canvas.double(edit self) {
   }
 
   @regions = @regions.map(region => region.doubled())
+  proof doubling_keeps_labels_apart(before, @ids, old @regions, @forbidden)
+  proof only_labels_matter(@ids, old @regions, @regions, @forbidden)
 }
 
 // Moves a cell into its neighbor's region, unless that would break a rule. Returns whether it did.
@@ -227,7 +233,7 @@ pub fn Canvas.try_adopt(edit self, cell: Cell, neighbor: Cell) -> Bool {
   claim differs_only_at(old @ids, @ids, cell)
   claim @ids.at(cell) == (old @ids).at(if result { neighbor } else { cell })
 
-  proof areas_are_bounded(@ids)
+  proof areas_fit(self)
   (loser, winner) = (@ids.at(cell), @ids.at(neighbor))
   shrunk = @regions[loser].grown_by(-1) else return false
   grown = @regions[winner].grown_by(1) else return false
@@ -237,13 +243,16 @@ pub fn Canvas.try_adopt(edit self, cell: Cell, neighbor: Cell) -> Bool {
   if not keeps_layout(surroundings, current, proposed) { return false }
   if @forbidden_neighbor(cell, proposed, @forbidden) is not none { return false }
 
-  proof arc_is_one_region(@ids, @regions, cell, surroundings, proposed)
   spec before = @ids
   @ids.set(cell, winner)
   proof adopting_keeps_contacts(before, @ids, @regions, cell, neighbor, surroundings)
   proof adopting_cuts_nothing(before, @ids, @regions, cell, neighbor, surroundings)
+  proof adopting_keeps_labels_apart(
+    before, @ids, @regions, cell, neighbor, surroundings, @forbidden,
+  )
   @regions[loser] = shrunk
   @regions[winner] = grown
+  proof only_labels_matter(@ids, old @regions, @regions, @forbidden)
   true
 }
 
@@ -260,11 +269,29 @@ fn Canvas.forbidden_neighbor(self, cell: Cell, label: Int, forbidden: LabelPairs
     }
   }
 
+  prove every other: Cell { not cell.is_next_to(other) or cell.neighbors().has(other) }
   for neighbor in cell.neighbors() {
     if @ids.has(neighbor) and forbids(forbidden, label, @label_at(neighbor)) { return neighbor }
   }
 
   none
+}
+
+// Gives each cell the caller's own label for its region.
+pub fn Canvas.labeled<Label: Equal + Copy + Owned>(self, labels: [Label]) -> Grid<Label> {
+  proved require labels.size == @regions.size
+  proved require every a, first in @regions {
+    every b, second in @regions { labels[a] != labels[b] or first.label == second.label }
+  }
+
+  claim result.has_shape_of(@ids) and ids_match_connections(result, @ids)
+  claim every cell: Cell {
+    if @ids.has(cell) { identical(result.at(cell), labels[@ids.at(cell)]) }
+  }
+
+  labeled = grid.look_up(@ids, labels)
+  proof whole_and_separate_is_exact(labeled, @ids)
+  labeled
 }
 
 pub fn Canvas.ring(self, cell: Cell) -> Ring {

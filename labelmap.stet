@@ -9,13 +9,13 @@ pub module
 must not panic
 must terminate
 
-part promises
+part promises, proofs/numbering
 
 import random
 
 import ./area { is_within }
 import ./borders { Style }
-import ./canvas { Canvas, LabelId, LabelPairs, RegionState, contacts_carry_over }
+import ./canvas { Canvas, LabelId, LabelPairs, RegionState, contacts_carry_over, label_of }
 import ./contacts { keeps_contacts, keeps_enclosures, keeps_sides, meet }
 import ./grid
 import ./places { never_gains, stays_in_place }
@@ -144,12 +144,11 @@ pub fn enlarge<Label: Key + Copy + Owned>(
     fail :already_touching(contact.cell, contact.neighbor)
   }
 
-  weights = label_ids.keys().map(label => options.weights.get(label) else 1.0)
-  grow(edit canvas, doublings, Style { roughness: options.roughness, weights }, edit rng)
+  proof numbers_keep_labels_apart(painted, canvas, label_ids, options.keep_apart)
+  grow(edit canvas, doublings, options.style(label_ids), edit rng)
 
-  fine_labels = grid.look_up(canvas.ids, labels)
-  proof regions.whole_and_separate_is_exact(painted, found.ids)
-  proof regions.whole_and_separate_is_exact(fine_labels, canvas.ids)
+  fine_labels = canvas.labeled(labels)
+  proof numbers_keep_labels_apart(fine_labels, canvas, label_ids, options.keep_apart)
   proof contacts.sides_are_kept(found.ids, canvas.ids)
   proof contacts.enclosures_are_kept(found.ids, canvas.ids)
   Enlarged {
@@ -226,6 +225,16 @@ fn check_size(painted_cells: i128, doublings: Int) fails EnlargeError {
 
 fn Options.area_range(self, label: Label) -> AreaRange { @area_by_label.get(label) else @area }
 
+fn Options.style(self, label_ids: Map<Label, LabelId>) -> Style {
+  proved require are_positions(label_ids)
+  claim every label, id in label_ids {
+    id < result.weights.size and result.is_weightless(id) == @is_weightless(label)
+  }
+
+  weights = label_ids.keys().map(label => @weights.get(label) else 1.0)
+  Style { roughness: @roughness, weights }
+}
+
 fn Options.check(self) fails EnlargeError {
   claim succeeds == @are_valid()
   claim if fails error { @have_fault(error) }
@@ -244,17 +253,23 @@ fn Options.check(self) fails EnlargeError {
 // Numbers the different labels in the order that they first appear.
 fn number_labels<Label: Key + Copy + Owned>(labels: [Label]) -> Map<Label, LabelId> {
   claim every label in labels { result.has(label) }
-  claim are_distinct(result)
-  claim every label, id in result { id < result.size and result.keys()[id] == label }
+  claim are_distinct(result) and are_positions(result)
 
   var ids = Map<Label, LabelId>()
   for label in labels {
-    invariant every known, id in ids { id < ids.size and ids.keys()[id] == known }
+    invariant are_positions(ids)
 
     if not ids.has(label) { ids[label] = ids.size }
   }
 
   ids
+}
+
+// Each label's number is its position in the Map.
+spec fn are_positions<Label: Key + Copy + Owned>(ids: Map<Label, LabelId>) -> Bool {
+  opaque
+
+  every label, id in ids { id < ids.size and ids.keys()[id] == label }
 }
 
 spec fn are_distinct<Label: Key + Copy + Owned>(ids: Map<Label, LabelId>) -> Bool {

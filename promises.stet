@@ -97,6 +97,8 @@ pub spec fn are_kept_apart<Label: Key + Copy + Owned>(
   labels: Grid<Label>,
   pairs: [(Label, Label)],
 ) -> Bool {
+  opaque
+
   every a: Cell {
     every b: Cell {
       if labels.has(a) and labels.has(b) and (a.x - b.x).abs() + (a.y - b.y).abs() == 1 {
@@ -106,6 +108,10 @@ pub spec fn are_kept_apart<Label: Key + Copy + Owned>(
   }
 }
 
+pub spec fn Options.is_weightless(self, label: Label) -> Bool {
+  @weights.get(label) is some(weight) and weight == 0.0
+}
+
 // A region whose label has a weight of 0 lies wholly within the ground where it was painted.
 pub spec fn Enlarged.holds_back_weightless<Label: Key + Copy + Owned>(
   self,
@@ -113,7 +119,7 @@ pub spec fn Enlarged.holds_back_weightless<Label: Key + Copy + Owned>(
   scale: Int,
 ) -> Bool {
   every id, region in @regions {
-    if options.weights.get(region.label) is some(weight) and weight == 0.0 {
+    if options.is_weightless(region.label) {
       never_gains(@painted_region_ids, @region_ids, scale, id)
     }
   }

@@ -50,6 +50,8 @@ pub spec fn ids_match_connections<Label: Equal + Copy + Owned>(
   labels: Grid<Label>,
   ids: Grid<RegionId>,
 ) -> Bool {
+  opaque
+
   ids.has_shape_of(labels) and every a: Cell {
     every b: Cell {
       if ids.has(a) and ids.has(b) { (ids.at(a) == ids.at(b)) == are_connected(labels, a, b) }
@@ -77,6 +79,7 @@ pub spec fn area_of(ids: Grid<RegionId>, id: Int) -> Int {
 pub fn find<Label: Equal + Copy + Owned>(labels: Grid<Label>) -> Regions {
   proved require labels.width * labels.height <= max_cells
   claim has_separate_regions(labels, result.ids) and has_whole_regions(result.ids)
+  claim ids_match_connections(labels, result.ids)
   claim has_labels_of_first_cells(labels, result.ids, result.first_cells)
   claim has_only_ids_below(result.ids, result.first_cells.size)
 
@@ -100,6 +103,7 @@ pub fn find<Label: Equal + Copy + Owned>(labels: Grid<Label>) -> Regions {
   }
 
   proof flooded_regions_are_whole(labels, ids, first_cells)
+  proof whole_and_separate_is_exact(labels, ids)
   Regions { ids, first_cells }
 }
 
@@ -117,25 +121,24 @@ fn flood<Label: Equal + Copy + Owned>(
 
   proof connection_laws(labels)
   label = labels.at(start)
-  ids.set(start, id)
+  assign(edit ids, start, id)
   var pending: List<Cell> = [start]
 
   // No cell is pending twice, so the list is empty before the count runs out. Unlike a `while`,
   // this is seen to end by an importer who doesn't prove the package's claims.
-  proof areas_are_bounded(old ids)
   for visited in 0..labels.width * labels.height {
     invariant every each in pending {
       labels.get(each) == label and ids.at(each) == id and are_connected(labels, start, each)
     }
 
     invariant has_spread(labels, ids, pending)
-    invariant area_of(ids, unassigned) + pending.size + visited <= labels.width * labels.height
+    invariant count_unassigned(ids) + pending.size + visited <= labels.width * labels.height
 
     cell = pending.pop() else break
-    spec work_left = area_of(ids, unassigned) + pending.size
+    spec work_left = count_unassigned(ids) + pending.size
     neighbors = cell.neighbors()
     for side, neighbor in neighbors {
-      invariant area_of(ids, unassigned) + pending.size == work_left
+      invariant count_unassigned(ids) + pending.size == work_left
       invariant is_flooded_from(labels, old ids, ids, start, id)
       invariant every each in pending + [cell] {
         labels.get(each) == label and ids.at(each) == id and are_connected(labels, start, each)
@@ -147,11 +150,25 @@ fn flood<Label: Equal + Copy + Owned>(
       }
 
       if labels.get(neighbor) == label and ids.at(neighbor) == unassigned {
-        ids.set(neighbor, id)
+        prove labels.links(cell, neighbor) and are_connected(labels, start, neighbor)
+        assign(edit ids, neighbor, id)
         pending.push(neighbor)
       }
     }
   }
+}
+
+fn assign(edit ids: Grid<RegionId>, cell: Cell, id: RegionId) {
+  require ids.has(cell)
+  proved require ids.at(cell) == unassigned, id != unassigned
+  claim count_unassigned(ids) == count_unassigned(old ids) - 1
+  claim ids.has_shape_of(old ids) and every other: Cell {
+    if ids.has(other) {
+      ids.at(other) == if other == cell { id } else { (old ids).at(other) }
+    }
+  }
+
+  ids.set(cell, id)
 }
 
 // Counts the cells of each region.

@@ -74,6 +74,36 @@ spec fn differs_only_at(before: Grid<RegionId>, after: Grid<RegionId>, center: C
   }
 }
 
+proof fn adopting_keeps_labels_apart(
+  before: Grid<RegionId>,
+  after: Grid<RegionId>,
+  regions: [RegionState],
+  center: Cell,
+  neighbor: Cell,
+  ring: Ring,
+  forbidden: LabelPairs,
+) {
+  require has_no_joined_regions(before, regions),
+    has_no_forbidden_contact(before, regions, forbidden)
+  require differs_only_at(before, after, center), after.links(center, neighbor)
+  require is_ring_of(before, regions, center, ring), after.at(center) < regions.size
+  require is_connected_around(ring, label_of(regions, after.at(center)))
+  require every cell: Cell {
+    if before.has(cell) and center.is_next_to(cell) {
+      not forbids(
+        forbidden,
+        label_of(regions, after.at(center)),
+        label_of(regions, before.at(cell)),
+      )
+    }
+  }
+
+  claim has_no_joined_regions(after, regions)
+    and has_no_forbidden_contact(after, regions, forbidden)
+
+  arc_is_one_region(before, regions, center, ring, regions[after.at(center)].label)
+}
+
 // A side of the center that has this label, if any does.
 spec fn side_with(ring: Ring, label: Int) -> Int {
   if ring[0] == label { 0 } else if ring[2] == label { 2 } else if ring[4] == label { 4 } else { 6 }

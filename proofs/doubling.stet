@@ -19,6 +19,41 @@ proof fn doubling_keeps_neighbors(before: Grid<RegionId>, after: Grid<RegionId>)
   }
 }
 
+proof fn doubling_keeps_labels_apart(
+  before: Grid<RegionId>,
+  after: Grid<RegionId>,
+  regions: [RegionState],
+  forbidden: LabelPairs,
+) {
+  require after.is_double_of(before), has_only_ids_below(before, regions.size)
+  require has_no_joined_regions(before, regions),
+    has_no_forbidden_contact(before, regions, forbidden)
+  claim has_only_ids_below(after, regions.size)
+  claim has_no_joined_regions(after, regions)
+    and has_no_forbidden_contact(after, regions, forbidden)
+
+  doubling_keeps_neighbors(before, after)
+}
+
+proof fn only_labels_matter(
+  ids: Grid<RegionId>,
+  before: [RegionState],
+  after: [RegionState],
+  forbidden: LabelPairs,
+) {
+  require has_no_joined_regions(ids, before), has_no_forbidden_contact(ids, before, forbidden)
+  require after.size == before.size, every id, region in after { region.label == before[id].label }
+  claim has_no_joined_regions(ids, after) and has_no_forbidden_contact(ids, after, forbidden)
+
+  prove every id: RegionId { label_of(after, id) == label_of(before, id) }
+}
+
+proof fn areas_fit(canvas: Canvas) {
+  claim every region in canvas.regions { region.area <= max_cells }
+
+  areas_are_bounded(canvas.ids)
+}
+
 proof fn doubling_quadruples_area(before: Grid<RegionId>, after: Grid<RegionId>, id: Int) {
   require after.is_double_of(before)
   claim area_of(after, id) == 4 * area_of(before, id)

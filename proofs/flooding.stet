@@ -11,6 +11,16 @@ spec fn is_assigned_before(ids: Grid<RegionId>, x: Int, y: Int, count: Int) -> B
   }
 }
 
+spec fn count_unassigned(ids: Grid<RegionId>) -> Int {
+  opaque
+
+  claim 0 <= result <= ids.width * ids.height
+
+  proof areas_are_bounded(ids)
+
+  area_of(ids, unassigned)
+}
+
 // The only change is that `start`, and other cells of its region that had no id, were given this
 // one.
 spec fn is_flooded_from<Label: Equal + Copy + Owned>(

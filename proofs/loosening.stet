@@ -7,6 +7,12 @@ spec fn LooseCell.is_in(self, ids: Grid<RegionId>) -> Bool {
   ids.has(@cell) and every id in @candidates { is_in_reach(ids, @cell, id) }
 }
 
+spec fn LooseCell.can_join(self, ids: Grid<RegionId>, rival: Cell) -> Bool {
+  opaque
+
+  ids.has(rival) and @cell.is_next_to(rival) and @candidates.has(ids.at(rival))
+}
+
 spec fn are_loose_in(ids: Grid<RegionId>, cells: [LooseCell]) -> Bool {
   every loose in cells { loose.is_in(ids) }
 }
