@@ -1,6 +1,8 @@
 // Makes the borders of a freshly doubled map look natural. This module only proposes changes. The
 // Canvas decides which are safe, so the look can be tuned here without risk to the layout.
 
+must only panic explicitly
+
 part proofs/loosening
 
 import random

@@ -1,6 +1,8 @@
 // The map while it's being enlarged. It can only be changed by `double` and `try_adopt`, which keep
 // the package's rules whatever is asked of them.
 
+must only panic explicitly
+
 part proofs/adopting, proofs/doubling, proofs/meeting
 
 import ./area { AreaRange, is_within }
@@ -135,6 +137,7 @@ pub fn Canvas.new(
     identical((result.ids, result.regions, result.forbidden), old (ids, regions, forbidden))
   }
 
+  claim if succeeds { result.regions.size == old regions.size }
   claim succeeds == old has_no_forbidden_contact(ids, regions, forbidden)
   claim if fails contact { contact.is_in(old ids, old regions, old forbidden) }
 

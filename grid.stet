@@ -94,6 +94,8 @@ pub fn Grid.set(edit self, cell: Cell, take value: T) {
 }
 
 pub fn Grid.map<T: Copy + Owned, U: Copy + Owned>(self, convert: fn(T) -> U) -> Grid<U> {
+  claim result.width == @width and result.height == @height
+
   Grid { width: @width, height: @height, rows: @rows.map(row => row.map(convert)) }
 }
 

@@ -6,7 +6,8 @@
 
 pub module
 
-must not panic
+// There's no `must not panic` here, since an importer's release would then reject each guard in
+// generic code whose proof needs a claim. The functions claim `never panics` instead.
 must terminate
 
 part promises, proofs/numbering
@@ -84,10 +85,18 @@ EnlargeError is Shown {
 }
 
 // Reads a grid that has a line for each row, and a character for each cell.
-pub fn parse(text: Str) -> Grid<Char> fails GridError { grid.parse(text) }
+pub fn parse(text: Str) -> Grid<Char> fails GridError {
+  claim never panics
+
+  grid.parse(text)
+}
 
 // Writes a grid as `parse` reads it, with no line break after the last row.
-pub fn to_text(labels: Grid<Char>) -> Text { grid.to_text(labels) }
+pub fn to_text(labels: Grid<Char>) -> Text {
+  claim never panics
+
+  grid.to_text(labels)
+}
 
 // Doubles a map's width and height `doublings` times, and reshapes its borders each time. From the
 // same random numbers, fewer doublings give an earlier stage of the same map.
@@ -97,6 +106,8 @@ pub fn enlarge<Label: Key + Copy + Owned>(
   edit rng: random.Rng,
   options: Options<Label> = Options {},
 ) -> Enlarged<Label> fails EnlargeError {
+  claim never panics
+  claim terminates
   claim succeeds == can_enlarge(painted, doublings, options)
   claim if fails error { error.is_true_of(painted, doublings, options) }
   claim if fails { identical(rng, old rng) }
@@ -164,8 +175,10 @@ pub fn enlarge<Label: Key + Copy + Owned>(
   }
 }
 
-fn grow(edit canvas: Canvas, doublings: Size, style: Style, edit rng: random.Rng) {
+fn grow(edit canvas: Canvas, doublings: Int, style: Style, edit rng: random.Rng) {
+  proved require doublings >= 0
   proved require style.weighs_labels_of(canvas), canvas.can_grow_by(4.power(doublings))
+  claim canvas.regions.size == old canvas.regions.size
   claim canvas.has_rules_of(old canvas, 4.power(doublings))
   claim canvas.has_contacts_of(old canvas)
   claim stays_in_place(old canvas.ids, canvas.ids, 2.power(doublings))
@@ -212,7 +225,6 @@ fn grow(edit canvas: Canvas, doublings: Size, style: Style, edit rng: random.Rng
 
 fn check_size(painted_cells: i128, doublings: Int) fails EnlargeError {
   require painted_cells > 0
-  claim if succeeds { 0 <= doublings < 32 }
   claim succeeds == (doublings >= 0 and painted_cells * 4.power(doublings) <= max_cells)
   claim if fails error {
     error == if doublings < 0 { :negative_doublings } else { :too_large }
@@ -220,7 +232,7 @@ fn check_size(painted_cells: i128, doublings: Int) fails EnlargeError {
 
   if doublings < 0 { fail :negative_doublings }
   growth = 4.checked_pow(doublings) else fail :too_large
-  if painted_cells > max_cells / growth { fail :too_large }
+  if painted_cells > max_cells or painted_cells * growth > max_cells { fail :too_large }
 }
 
 fn Options.area_range(self, label: Label) -> AreaRange { @area_by_label.get(label) else @area }

@@ -114,8 +114,10 @@ fn flood<Label: Equal + Copy + Owned>(
   start: Cell,
   id: RegionId,
 ) {
+  require ids.width == labels.width, ids.height == labels.height
   require id != unassigned, ids.has(start), ids.at(start) == unassigned
   proved require has_spread(labels, ids, []), labels.width * labels.height <= max_cells
+  claim ids.width == old ids.width and ids.height == old ids.height
   claim has_spread(labels, ids, [])
   claim is_flooded_from(labels, old ids, ids, start, id)
 
@@ -172,12 +174,12 @@ fn assign(edit ids: Grid<RegionId>, cell: Cell, id: RegionId) {
 }
 
 // Counts the cells of each region.
-pub fn Regions.areas(self) -> List<Int> {
+pub fn Regions.areas(self) -> List<Size> {
   proved require has_only_ids_below(@ids, @first_cells.size), @ids.width * @ids.height <= max_cells
   claim result.size == @first_cells.size
   claim every id, area in result { area == area_of(@ids, id) }
 
-  var areas = List.filled(@first_cells.size, 0)
+  var areas = List<Size>.filled(@first_cells.size, 0)
   for y, row in @ids.rows {
     invariant every area in areas { area <= y * @ids.width }
 
