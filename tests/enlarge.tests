@@ -143,6 +143,40 @@ test "fewer doublings give an earlier stage of the same map" {
   }
 }
 
+// Each cell of `earlier` keeps one of its four children, and each child is in its parent's region
+// or in the one across an edge that it lies on.
+fn expect_next_stage(earlier: [List<u32>], later: [List<u32>]) {
+  for y, row in earlier {
+    for x, id in row {
+      expect later[2 * y..2 * y + 2].any(fine => fine[2 * x..2 * x + 2].has(id))
+      for (right, down) in [(0, 0), (1, 0), (0, 1), (1, 1)] {
+        child = later[2 * y + down][2 * x + right]
+        expect child == id
+          or row.get(x + 2 * right - 1) == child
+          or earlier.get(y + 2 * down - 1)?.get(x) == child
+      }
+    }
+  }
+}
+
+test "on any map, each doubling goes on from the stage before it" (seed: u64) {
+  var rng = random.new(seed)
+  painted = Grid.of_rows(survey.random_map(edit rng))
+  maps = stages(painted, 4, seed, random_options(edit rng))
+  for stage in 1..maps.size {
+    expect_next_stage(maps[stage - 1].region_ids.rows, maps[stage].region_ids.rows)
+  }
+}
+
+test "a seed repeats any map, in whatever order the options were given" (seed: u64) {
+  var rng = random.new(seed)
+  painted = Grid.of_rows(survey.random_map(edit rng))
+  options = random_options(edit rng)
+  weights = Map.of(options.weights.entry_list().reversed(), entry => (entry.key, entry.value))
+  expect stages(painted, 2, seed, options)
+    == stages(painted, 2, seed, Options { ..options, weights })
+}
+
 // How many times the label changes along the rows.
 fn border_length(labels: Grid<Char>) -> Int {
   labels.rows.sum(row => row.chunks_by(label => label).size - 1)
