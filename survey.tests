@@ -48,6 +48,19 @@ fn pairs_at<T: Key + Plain>(rows: [List<T>], steps: [(Int, Int)]) -> Set<(T, T)>
   pairs
 }
 
+// The pairs that are opposite each other at a corner where four regions meet, in both orders.
+fn crossings(ids: [List<u32>]) -> Set<(u32, u32)> {
+  var pairs = Set<(u32, u32)>()
+  for y in 1..ids.size {
+    for x in 1..ids[y].size {
+      (a, b, c, d) = (ids[y - 1][x - 1], ids[y - 1][x], ids[y][x - 1], ids[y][x])
+      if Set.of([a, b, c, d]).size == 4 { pairs.extend([(a, d), (d, a), (b, c), (c, b)]) }
+    }
+  }
+
+  pairs
+}
+
 // The values that reach the top, the bottom, the left and the right.
 pub fn sides(ids: [List<u32>]) -> List<Set<u32>> {
   [
@@ -71,6 +84,7 @@ pub fn expect_same_layout(before: Picture, after: Picture) {
   expect labels_by_region(after) == labels_by_region(before)
 
   expect borders(after.ids).has_all(borders(before.ids))
+  expect crossings(before.ids).has_all(borders(after.ids).difference(borders(before.ids)))
   expect contacts(before.ids).has_all(contacts(after.ids))
   expect sides(after.ids) == sides(before.ids)
 }
@@ -97,3 +111,5 @@ test "the measurements tell edges from corners" {
   expect borders(rows) == Set.of([(1, 2), (2, 1), (1, 3), (3, 1)])
   expect contacts(rows).difference(borders(rows)) == Set.of([(2, 3), (3, 2)])
 }
+
+expect crossings([[0, 1, 4], [2, 3, 1]]) == Set.of([(0, 3), (3, 0), (1, 2), (2, 1)])

@@ -70,6 +70,8 @@ test "any map keeps its layout and its areas at every scale" (seed: u64) {
 
   for id, region in map.regions {
     expect map.painted_region_ids.at(region.painted_cell) == id
+    first = map.painted_region_ids.rows.flat_map(row => copy row).find_where(each => each == id)
+    expect first == region.painted_cell.y * painted.width + region.painted_cell.x
     expect region.label == painted.at(region.painted_cell)
     expect region.painted_area == count_cells(map.painted_region_ids, id)
     expect region.area == count_cells(map.region_ids, id)
@@ -78,6 +80,18 @@ test "any map keeps its layout and its areas at every scale" (seed: u64) {
     nominal = region.painted_area * scale * scale
     expect nominal * range.min_percent <= region.area * 100 <= nominal * range.max_percent
   }
+}
+
+test "the layout is kept on wide maps, on thin ones and through many doublings" {
+  set_time_limit(120s)
+  (width, height, doublings) = each((40, 30, 2), (200, 1, 3), (1, 200, 3), (10, 10, 4), (3, 3, 6))
+  label_count = each(2, 6)
+  var rng = random.new(width + label_count)
+  rows = List.filled_by(height, _ => List.filled_by(width, _ => rng.below(label_count)))
+  maps = stages(Grid.of_rows(rows), doublings, rng.next(), random_options(edit rng))
+
+  survey.expect_same_layout(picture(maps[0]), picture(maps[doublings]))
+  expect_next_stage(maps[doublings - 1].region_ids.rows, maps[doublings].region_ids.rows)
 }
 
 test "a painted cell keeps some of its ground, and spreads no further than the next" (seed: u64) {
