@@ -17,6 +17,10 @@ pub fn Cell.neighbors(self) -> [Cell; 4] {
 
 // Whether two cells share an edge.
 pub fn Cell.is_next_to(self, other: Cell) -> Bool {
+  claim result
+    == ((@x == other.x and (@y - other.y).abs() == 1)
+      or (@y == other.y and (@x - other.x).abs() == 1))
+
   (i128(@x) - other.x).abs() + (i128(@y) - other.y).abs() == 1
 }
 
@@ -48,6 +52,11 @@ GridError is Shown {
 }
 
 pub fn Grid.of_rows(take rows: List<List<T>>) -> Grid<T> fails GridError {
+  claim never panics
+  claim succeeds
+    == old (rows.size > 0 and every row in rows { 0 < row.size and row.size == rows[0].size })
+  claim if succeeds { identical(result.rows, old rows) }
+
   if rows.all(row => row.is_empty()) { fail :empty }
   width = rows[0].size
   if rows.find_where(row => row.size != width) is some(y) { fail :uneven_row(y) }
@@ -78,6 +87,7 @@ pub fn Grid.has(self, cell: Cell) -> Bool {
 
 pub fn Grid.at(self, cell: Cell) -> T {
   require @has(cell)
+  claim identical(result, @rows[cell.y][cell.x])
 
   @rows[cell.y][cell.x]
 }
