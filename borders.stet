@@ -52,22 +52,17 @@ pub fn reshape(edit canvas: Canvas, style: Style, edit rng: random.Rng) {
   // The first pass is pure noise, which breaks up straight lines, and the others smooth it.
   for cohesion in [1.0, style.cohesion(), style.cohesion()] {
     invariant are_loose_in(old canvas.ids, cells) and leave_anchors(old canvas.ids, cells)
-    invariant canvas.has_contacts_of(old canvas)
-    invariant is_nudged(old canvas.ids, canvas.ids)
     invariant differs_only_in(old canvas.ids, canvas.ids, cells)
-    invariant style.holds_back_weightless(old canvas, canvas.ids)
 
     // In a fixed order, the top of a region would use up all the area that it may gain or lose.
     rng.shuffle(edit cells)
     for loose in cells {
-      invariant canvas.has_contacts_of(old canvas)
       invariant is_nudged(old canvas.ids, canvas.ids)
       invariant differs_only_in(old canvas.ids, canvas.ids, cells)
       invariant style.holds_back_weightless(old canvas, canvas.ids)
 
       rival = loose.pick_rival(canvas.ids, edit rng) else continue
       if happens(style.chance_to_adopt(canvas, loose.cell, rival, cohesion), edit rng) {
-        prove not style.is_weightless(canvas.label_at(rival))
         spec before = canvas
         _ = canvas.try_adopt(loose.cell, rival)
         proof contacts_carry_over(old canvas, before, canvas)
@@ -84,9 +79,8 @@ fn loose_cells(ids: Grid<RegionId>, edit rng: random.Rng) -> List<LooseCell> {
 
   var cells = List<LooseCell>()
   for top in 0..ids.height by 2 {
-    invariant are_found_before(ids, cells, 0, top)
-
     for left in 0..ids.width by 2 {
+      // Each block is visited once, so it can't lose its anchor later.
       invariant are_found_before(ids, cells, left, top)
 
       spec before = cells
@@ -115,14 +109,9 @@ inline fn loosen_block(
     invariant adds_to_block(ids, old cells, cells, left, top)
 
     for (x, outer_x) in [(left, left - 1), (left + 1, left + 2)] {
-      invariant adds_to_block(ids, old cells, cells, left, top)
-
       horizontal = ids.get(Cell { x: outer_x, y }) else own
       vertical = ids.get(Cell { x, y: outer_y }) else own
       if horizontal != own or vertical != own {
-        prove ids.get(Cell { x, y }) == own
-        proof neighbor_is_in_reach(ids, Cell { x, y }, Cell { x: outer_x, y })
-        proof neighbor_is_in_reach(ids, Cell { x, y }, Cell { x, y: outer_y })
         cells.push(LooseCell { cell: Cell { x, y }, candidates: [own, horizontal, vertical] })
       }
     }

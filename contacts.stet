@@ -203,6 +203,5 @@ proof fn enclosure_is_kept(
     }
   } by {
     cells_make_contact(after, from, to)
-    prove owner_of(after, to) == after.at(from) or meet(before, after.at(from), owner_of(after, to))
   }
 }

@@ -188,6 +188,7 @@ fn grow(edit canvas: Canvas, doublings: Int, style: Style, edit rng: random.Rng)
     }
   }
 
+  // Each claim is true of the painting itself, and each doubling keeps it true.
   proof places.painting_is_in_place(canvas.ids)
   for done in 0..doublings {
     invariant canvas.has_rules_of(old canvas, 4.power(done))

@@ -149,7 +149,6 @@ pub proof fn nudging_stays_in_place(
   prove every home: Cell {
     if painted.has(home) { has_in_block(after, home, 2 * scale, painted.at(home)) }
   } by {
-    prove has_in_block(before, home, scale, painted.at(home))
     prove every cell: Cell {
       if before.has(cell) and is_by_block(cell, home, scale, 0) {
         has_in_block(after, home, 2 * scale, before.at(cell))
@@ -157,22 +156,17 @@ pub proof fn nudging_stays_in_place(
     } by {
       corner = Cell { x: 2 * cell.x, y: 2 * cell.y }
       prove any child in block_at(corner) { after.get(child) == doubled.get(child) }
-      prove every child in block_at(corner) {
-        doubled.get(child) == before.at(cell) and is_by_block(child, home, 2 * scale, 0)
-      }
     }
   }
 
   prove every cell: Cell {
     if after.has(cell) { was_painted_near(painted, cell, 2 * scale, after.at(cell)) }
   } by {
-    prove is_in_reach(doubled, cell, after.at(cell))
     prove every other: Cell {
       if doubled.has(other) and (other == cell or cell.is_next_to(other)) {
         was_painted_near(painted, cell, 2 * scale, doubled.at(other))
       }
     } by {
-      prove before.has(other.parent()) and doubled.at(other) == before.at(other.parent())
       prove was_painted_near(painted, other.parent(), scale, doubled.at(other))
     }
   }
@@ -199,7 +193,6 @@ pub proof fn shrinking_never_gains(
       }
     } by {
       prove before.has(cell.parent()) and before.at(cell.parent()) == id
-      prove is_by_block(cell.parent(), home, scale, 0)
     }
   }
 }

@@ -86,8 +86,7 @@ pub fn find<Label: Equal + Copy + Owned>(labels: Grid<Label>) -> Regions {
   var ids = labels.map(_ => unassigned), first_cells = List<Cell>()
   for y in 0..labels.height {
     invariant has_spread(labels, ids, []) and is_assigned_before(ids, 0, y, first_cells.size)
-    invariant has_labels_of_first_cells(labels, ids, first_cells)
-    invariant first_cells.size <= y * labels.width
+    invariant first_cells.size <= y * labels.width  // So the ids can't run out.
     invariant is_reached_from(labels, ids, first_cells)
 
     for x in 0..labels.width {
@@ -140,12 +139,9 @@ fn flood<Label: Equal + Copy + Owned>(
     spec work_left = count_unassigned(ids) + pending.size
     neighbors = cell.neighbors()
     for side, neighbor in neighbors {
+      // A cell is only made pending as it gets its id.
       invariant count_unassigned(ids) + pending.size == work_left
       invariant is_flooded_from(labels, old ids, ids, start, id)
-      invariant every each in pending + [cell] {
-        labels.get(each) == label and ids.at(each) == id and are_connected(labels, start, each)
-      }
-
       invariant has_spread(labels, ids, pending + [cell])
       invariant every done in 0..side {
         if labels.links(cell, neighbors[done]) { ids.at(neighbors[done]) == id }

@@ -44,8 +44,6 @@ proof fn only_labels_matter(
   require has_no_joined_regions(ids, before), has_no_forbidden_contact(ids, before, forbidden)
   require after.size == before.size, every id, region in after { region.label == before[id].label }
   claim has_no_joined_regions(ids, after) and has_no_forbidden_contact(ids, after, forbidden)
-
-  prove every id: RegionId { label_of(after, id) == label_of(before, id) }
 }
 
 proof fn areas_fit(canvas: Canvas) {

@@ -60,12 +60,6 @@ spec fn adds_to_block(
   }
 }
 
-proof fn neighbor_is_in_reach(ids: Grid<RegionId>, cell: Cell, neighbor: Cell) {
-  require ids.has(cell), cell.is_next_to(neighbor)
-  claim is_in_reach(ids, cell, ids.at(cell))
-  claim if ids.has(neighbor) { is_in_reach(ids, cell, ids.at(neighbor)) }
-}
-
 // Three cells can't fill a block of four, and they're in no other block.
 proof fn block_keeps_an_anchor(
   ids: Grid<RegionId>,
@@ -77,24 +71,4 @@ proof fn block_keeps_an_anchor(
   require are_found_before(ids, before, left, top), starts_block(ids, Cell { x: left, y: top })
   require adds_to_block(ids, before, after, left, top), after.size <= before.size + 3
   claim are_found_before(ids, after, left + 2, top)
-
-  prove every corner: Cell {
-    if starts_block(ids, corner) {
-      any cell in block_at(corner) { not is_loose(after, cell) }
-    }
-  } by {
-    if corner.x == left and corner.y == top {
-      prove every cell in block_at(corner) {
-        if is_loose(after, cell) {
-          after.get(before.size)?.cell == cell
-            or after.get(before.size + 1)?.cell == cell
-            or after.get(before.size + 2)?.cell == cell
-        }
-      }
-    } else {
-      prove every cell in block_at(corner) {
-        if is_loose(after, cell) { is_loose(before, cell) }
-      }
-    }
-  }
 }

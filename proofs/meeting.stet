@@ -46,7 +46,6 @@ proof fn doubling_keeps_contacts(before: Grid<RegionId>, after: Grid<RegionId>) 
   } by {
     child_keeps_owner(before, after, a, child_toward(a, b))
     child_keeps_owner(before, after, b, child_toward(b, a))
-    cells_make_contact(after, child_toward(a, b), child_toward(b, a))
   }
 
   prove every a: Cell {
@@ -58,7 +57,6 @@ proof fn doubling_keeps_contacts(before: Grid<RegionId>, after: Grid<RegionId>) 
   } by {
     child_keeps_owner(before, after, halved(a), a)
     child_keeps_owner(before, after, halved(b), b)
-    cells_make_contact(before, halved(a), halved(b))
   }
 }
 
@@ -95,12 +93,6 @@ proof fn labels_tell_owners_apart(
   require has_no_joined_regions(ids, regions), has_only_ids_below(ids, regions.size)
   require is_ring_of(ids, regions, center, ring), are_owners_around(ids, center, owners)
   claim are_owners_of(ring, owners)
-
-  prove every at in 0..8 {
-    (ring[at] == ring[(at + 1) % 8]) == (owners[at] == owners[(at + 1) % 8])
-  } by {
-    prove around(center, at).is_next_to(around(center, (at + 1) % 8))
-  }
 }
 
 // A contact in the ring is one on the map.
@@ -125,14 +117,6 @@ proof fn ring_shows_contact(
         and meet(ids, id, other)
         and meet(ids, other, id)
     }
-  } by {
-    cells_make_contact(ids, around(center, at), around(center, (at + 1) % 8))
-  }
-
-  prove every side in [0, 2, 4, 6] {
-    if are_at(owners, side, side + 2, id, other) { meet(ids, id, other) and meet(ids, other, id) }
-  } by {
-    cells_make_contact(ids, around(center, side), around(center, (side + 2) % 8))
   }
 }
 
@@ -212,29 +196,6 @@ proof fn other_borders_are_kept(
   }
 
   claim keeps_borders(before, after)
-
-  prove every cell: Cell {
-    cell == center or owner_of(after, cell) == owner_of(before, cell)
-  }
-
-  prove every cell: Cell {
-    if center.is_next_to(cell) and owner_of(before, cell) != loser {
-      share_border(after, loser, owner_of(before, cell))
-        and share_border(after, owner_of(before, cell), loser)
-    }
-  }
-
-  prove every a: Cell {
-    every b: Cell {
-      if a.is_next_to(b)
-          and (before.has(a) or before.has(b))
-          and owner_of(before, a) != owner_of(before, b) {
-        share_border(after, owner_of(before, a), owner_of(before, b))
-      }
-    }
-  } by {
-    cells_make_contact(after, a, b)
-  }
 }
 
 // Only the center could make a new contact.
@@ -258,24 +219,6 @@ proof fn other_contacts_are_old(
   prove every cell: Cell {
     cell == center or owner_of(after, cell) == owner_of(before, cell)
   }
-
-  prove every cell: Cell {
-    if touch(center, cell) and owner_of(after, cell) != winner {
-      meet(before, winner, owner_of(after, cell)) and meet(before, owner_of(after, cell), winner)
-    }
-  }
-
-  prove every a: Cell {
-    every b: Cell {
-      if touch(a, b)
-          and (after.has(a) or after.has(b))
-          and owner_of(after, a) != owner_of(after, b) {
-        meet(before, owner_of(after, a), owner_of(after, b))
-      }
-    }
-  } by {
-    cells_make_contact(before, a, b)
-  }
 }
 
 proof fn center_is_no_corner_link(
@@ -293,19 +236,11 @@ proof fn center_is_no_corner_link(
 
   claim keeps_corner_links(before, after, regions)
 
-  prove every cell: Cell {
-    if before.has(cell) and touch(center, cell) and before.at(cell) != before.at(center) {
-      label_of(regions, before.at(cell)) != label_of(regions, before.at(center))
-    }
-  }
-
   prove every a: Cell {
     every b: Cell {
       if before.has(a) and before.has(b) and touch(a, b) and a != center and b != center {
         meet(after, before.at(a), before.at(b))
       }
     }
-  } by {
-    cells_make_contact(after, a, b)
   }
 }

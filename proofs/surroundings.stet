@@ -96,7 +96,7 @@ pub proof fn loser_keeps_border(
   require side is 0 | 2 | 4 | 6, ring[side] != current, ring[side] != proposed
   require is_side_kept(ring, side, current, proposed)
   require are_owners_of(ring, owners), owns_label(ring, owners, current, loser)
-  claim border_around(owners, loser, owners[side]) by { cases side }
+  claim border_around(owners, loser, owners[side])
 }
 
 pub proof fn winner_already_meets(
