@@ -74,24 +74,51 @@ result of the same size.
 
 ## What's proved
 
-These hold for every map that `enlarge` returns, whatever the painting, the number of doublings and
-the random numbers. promises.stet has their exact wording.
+These hold for every call of `enlarge`, whatever the painting, the options, the number of doublings
+and the random numbers. Its claims in labelmap.stet have their exact wording.
 
+- A call always ends, and never panics. Running out of memory isn't covered.
+- It's refused exactly if an argument is out of range, a label is kept apart from itself, labels
+  that are kept apart already share an edge, or the result would have 2^32 cells or more. The error
+  names a fault that the call really has, and no random numbers were drawn.
+
+And for every map that it returns:
+
+- Its width and height are the painting's, times 2 for each doubling.
 - Each label has the same number of regions as in the painting. In both grids, two cells have the
   same region id exactly when one can walk between them on one label, every cell has its region's
   label, and no region is empty.
+- Each region stays where it was painted. In the square that a painted cell grows into, at least one
+  cell is in its region, and the rest are in that or the region of one of the eight cells around it.
+- Regions that shared a border still do, and those that didn't meet, even at a corner, still don't.
+  Each region reaches exactly the same sides of the map.
+- A lake stays inside its island. Regions that others walled in, with no gap even at a corner, are
+  still walled in by them.
+- Two regions of one label meet at a corner exactly if they did in the painting.
 - Labels that are kept apart never share an edge.
 - The reported areas are the true counts of cells, and each region's is within its range.
+- A label of weight 0 has no cell outside the squares where it was painted.
 
-The proofs are checked here for labels that are Chars or Ints. Your own release proves a few of
-them again for your type of label, which takes some seconds.
+The proofs are checked here for labels that are Chars or Ints. Your own release proves some of them
+again for your type of label, which can take half a minute the first time.
+
+`stet add` counts 8 unproved guards, since it doesn't use the claims. They're still checked at run
+time, but none can fail in a call of `enlarge`, `parse`, `to_text` or `Grid.of_rows`. That proof
+doesn't cover your own calls of a Grid's or a Cell's methods: `at` panics for a cell off the grid.
 
 ## What's only tested
 
-- That valid input is accepted without a panic and gives a map of the right size, and that bad
-  input is refused.
-- That each label also keeps its number of regions if corners count as connections.
-- That regions keep their borders with each other and with the map's sides, and stay near where they
-  were painted.
-- That borders do move, what weights and roughness do to them, and that a seed repeats its map.
-- Reading and writing text, and the demo.
+- That borders do move, and what roughness and weights above 0 do to them. A map that was only
+  scaled up would meet every claim.
+- That a seed repeats its map, that fewer doublings give an earlier stage, and that a label of
+  weight 0 doesn't win back at one stage what it lost at another.
+- That a new border only opens between regions that met at a corner of four.
+- The number of each label's regions if corners count as connections. What's proved is that the same
+  regions meet at corners.
+- That `painted_cell` is a region's first cell.
+- What `parse` and `to_text` return, and the demo.
+- That a program with its own type of label can import the package and be released.
+
+The first five are tried on generated paintings of up to 6 by 6, apart from how borders move, which
+has examples. The layout and the stages are also tried on paintings up to 200 cells long, and with
+up to six doublings.
