@@ -119,6 +119,5 @@ doesn't cover your own calls of a Grid's or a Cell's methods: `at` panics for a 
 - What `parse` and `to_text` return, and the demo.
 - That a program with its own type of label can import the package and be released.
 
-The first five are tried on generated paintings of up to 6 by 6, apart from how borders move, which
-has examples. The layout and the stages are also tried on paintings up to 200 cells long, and with
-up to six doublings.
+Generated paintings are up to 6 by 6. The layout and the stages are also tried on ten fixed ones,
+which are up to 200 cells long or are doubled up to six times.

@@ -108,6 +108,8 @@ pub fn enlarge<Label: Key + Copy + Owned>(
 ) -> Enlarged<Label> fails EnlargeError {
   claim never panics
   claim terminates
+
+  // A valid call is accepted. Any other is told why, and draws no random numbers.
   claim succeeds == can_enlarge(painted, doublings, options)
   claim if fails error { error.is_true_of(painted, doublings, options) }
   claim if fails { identical(rng, old rng) }
@@ -123,6 +125,8 @@ pub fn enlarge<Label: Key + Copy + Owned>(
 
   claim if succeeds { are_kept_apart(result.labels, options.keep_apart) }
   claim if succeeds { result.keeps_areas(options, 4.power(doublings)) }
+
+  // Each region stays where it was painted, among the same neighbors.
   claim if succeeds {
     result.labels.width == painted.width * 2.power(doublings)
       and result.labels.height == painted.height * 2.power(doublings)
