@@ -287,6 +287,13 @@ test "on any map, a label of weight 0 gains no cell at any doubling" (seed: u64)
   }
 }
 
+test "an island is still reshaped at the fifth doubling, however hard either side pushes" {
+  (water, land) = each((1.0, 0.0), (0.0, 1.0), (1.0, 1e6), (1e6, 1.0))
+  text = "~~~~\n~..~\n~..~\n~~~~"
+  options = weighted(water, land)
+  expect enlarge_text(text, 5, options).labels != enlarge_text(text, 4, options).labels.doubled()
+}
+
 test "a weight that's negative or isn't finite is refused" {
   weight = each(-1.0, F64.infinity(), 0.0 / 0.0)
   expect enlarge_text(coast, 1, weighted(1.0, weight)) fails :bad_weight(_)
