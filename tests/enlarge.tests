@@ -287,6 +287,12 @@ test "on any map, a label of weight 0 gains no cell at any doubling" (seed: u64)
   }
 }
 
+test "a coast doesn't stay straight, however hard one side pushes" {
+  area = AreaRange { min_percent: 0, max_percent: 200 }
+  map = enlarge_text(coast, 4, Options { ..weighted(each(0.0, 1e-6), 1.0), area })
+  expect map.labels.rows.any(row => row != map.labels.rows[0])
+}
+
 test "an island is still reshaped at the fifth doubling, however hard either side pushes" {
   (water, land) = each((1.0, 0.0), (0.0, 1.0), (1.0, 1e6), (1e6, 1.0))
   text = "~~~~\n~..~\n~..~\n~~~~"
