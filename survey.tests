@@ -71,6 +71,20 @@ pub fn sides(ids: [List<u32>]) -> List<Set<u32>> {
   ]
 }
 
+// The regions that are made of nothing but whole squares of a lattice, `side` cells across.
+pub fn blocky_regions(ids: [List<u32>], side: Int) -> Set<u32> {
+  var all = Set<u32>(), detailed = Set<u32>()
+  for y, row in ids {
+    for x, id in row {
+      corner = ids[y / side * side][x / side * side]
+      if x % side == 0 and y % side == 0 { all.add(id) }
+      if id != corner { detailed.extend([id, corner]) }
+    }
+  }
+
+  all.difference(detailed)
+}
+
 // A map's labels, and its region ids.
 pub data Picture { labels: List<List<Int>>, ids: List<List<u32>> }
 
@@ -113,3 +127,4 @@ test "the measurements tell edges from corners" {
 }
 
 expect crossings([[0, 1, 4], [2, 3, 1]]) == Set.of([(0, 3), (3, 0), (1, 2), (2, 1)])
+expect blocky_regions([[0, 0, 1, 1, 2, 2], [0, 0, 1, 2, 2, 2]], 2) == Set.of([0])

@@ -300,6 +300,54 @@ test "an island is still reshaped at the fifth doubling, however hard either sid
   expect enlarge_text(text, 5, options).labels != enlarge_text(text, 4, options).labels.doubled()
 }
 
+fn positive_weight(edit rng: random.Rng) -> F64 { [1e-9, 0.05, 1.0, 1.5, 1e9][rng.below(5)] }
+
+// A range that's at least as wide as the default one.
+fn roomy_range(edit rng: random.Rng) -> AreaRange {
+  AreaRange { min_percent: rng.between(0, 75), max_percent: rng.between(125, 200) }
+}
+
+// Only one label can have a weight of 0 here, since a border between two such labels can't move.
+test "on any map and with any weights, no region is left as big square blocks" (seed: u64) {
+  set_time_limit(120s)
+  var rng = random.new(seed)
+  painted = Grid.of_rows(survey.random_map(edit rng))
+  var weights = Map<Int, F64>()
+  for label in 0..5 { weights[label] = positive_weight(edit rng) }
+  if rng.chance(0.5) { weights[0] = 0.0 }
+  options = Options { weights, area: roomy_range(edit rng), roughness: rng.float() }
+
+  ids = labelmap.enlarge(painted, 6, edit rng, options).region_ids.rows
+  expect survey.blocky_regions(ids, 8).is_empty() or survey.borders(painted.rows).is_empty()
+}
+
+test "with any weights, a coast that runs either way has many bends" (seed: u64) {
+  set_time_limit(120s)
+  var rng = random.new(seed)
+  runs_down = rng.chance(0.5)
+  painted = Grid.of_rows(List.filled_by(8, y => List.filled_by(8, x => if runs_down {
+    x / 4
+  } else {
+    y / 4
+  })))
+
+  weights = Map.of_pairs([(0, if rng.chance(0.25) { 0.0 } else { positive_weight(edit rng) })])
+  options = Options { weights, area: roomy_range(edit rng), roughness: rng.float() }
+  rows = labelmap.enlarge(painted, 5, edit rng, options).labels.rows
+
+  // How far label 0 reaches, at each step along the coast.
+  depths = List.filled_by(256, step => {
+    if runs_down {
+      rows[step].count(label => label == 0)
+    } else {
+      rows.count(row => row[step] == 0)
+    }
+  })
+
+  // On average, a straight stretch is shorter than half of a painted cell.
+  expect depths.chunks_by(depth => depth).size > 16
+}
+
 test "a weight that's negative or isn't finite is refused" {
   weight = each(-1.0, F64.infinity(), 0.0 / 0.0)
   expect enlarge_text(coast, 1, weighted(1.0, weight)) fails :bad_weight(_)
