@@ -10,7 +10,9 @@
 - **What is the allowed range of an area?** Here it's a percentage of what was painted, scaled to
   the grid, so one range suits regions of all sizes. It can be set for each label.
 - **What do the weights weigh?** Here each label has one, which says how hard it pushes into its
-  neighbors.
+  neighbors. A ratio above 4 counts as 4, since a harder push makes straight borders. It could be
+  refused instead. A label of weight 0 can only be nibbled, so its small regions stay squarish unless
+  their range is wide, and a border between two such labels can't move at all.
 
 ## Rules that always hold
 1. No island, lake or narrow connection is cut, joined to another or lost: each label has the same
@@ -29,6 +31,8 @@
 - Each painted cell keeps at least one fine cell of its own region, and a region spreads no further
   than the painted cells around it.
 - Cells change one at a time, so a range of exactly 100% keeps a region's square outline.
+- A region of weight 0 loses at most 1/2 of what its range allows at the first doubling, then 1/6,
+  1/12 and so on, so each scale gets some detail. Its neighbors gain from it by the same shares.
 - A label that's kept apart from itself is refused, since a doubled cell touches its own label.
 - A call that fails draws no random numbers.
 - `parse` trims nothing. A space is a label, and a blank line is a row of the wrong length.

@@ -45,7 +45,7 @@ across edges, so paint a river or a bridge with cells that share edges, and not 
 
 | Option | Default | Meaning |
 |-|-|-|
-| `weights` | 1 each | How hard a label pushes into its neighbors. At 0 it never gains a cell. |
+| `weights` | 1 each | How hard a label pushes into its neighbors, up to a ratio of 4 to 1. At 0 it never gains a cell. |
 | `keep_apart` | none | Pairs of labels that may not share an edge. |
 | `roughness` | 0.5 | From 0 for rounded borders to 1 for ragged ones. |
 | `area` | 75% to 125% | How far each region may shrink or grow from its painted share of the map. |

@@ -17,6 +17,10 @@ import ./regions { RegionId }
 // `weights` has an item for each LabelId.
 pub data Style { roughness: F64, weights: List<F64> }
 
+// A label that outweighed its neighbor by much more would win every cell, and advance in a straight
+// line. At this ratio it already goes most of the way that a border can move.
+const max_weight_ratio = 4.0
+
 // How much each surrounding cell multiplies the odds of its own label. It runs from 8 for the
 // smoothest map to about 1.1 for the roughest, on a curve that was chosen by eye.
 fn Style.cohesion(self) -> F64 { 8.0 / (1.0 + 6.0 * @roughness) }
@@ -40,7 +44,9 @@ pub spec fn Style.holds_back_weightless(self, before: Canvas, after: Grid<Region
 // just after the doubling, so that a region can't creep along a border and stray from its place.
 type LooseCell { cell: Cell, candidates: [RegionId; 3] }
 
-pub fn reshape(edit canvas: Canvas, style: Style, edit rng: random.Rng) {
+// `stage` counts the doublings so far, including this one.
+pub fn reshape(edit canvas: Canvas, style: Style, stage: Int, edit rng: random.Rng) {
+  require stage > 0
   proved require is_freshly_doubled(canvas.ids), style.weighs_labels_of(canvas)
   claim canvas.has_rules_of(old canvas, 1)
   claim canvas.has_contacts_of(old canvas)
@@ -48,6 +54,7 @@ pub fn reshape(edit canvas: Canvas, style: Style, edit rng: random.Rng) {
   claim style.holds_back_weightless(old canvas, canvas.ids)
 
   var cells = loose_cells(canvas.ids, edit rng)
+  var quotas = style.one_way_quotas(canvas, stage)
 
   // The first pass is pure noise, which breaks up straight lines, and the others smooth it.
   for cohesion in [1.0, style.cohesion(), style.cohesion()] {
@@ -62,13 +69,41 @@ pub fn reshape(edit canvas: Canvas, style: Style, edit rng: random.Rng) {
       invariant style.holds_back_weightless(old canvas, canvas.ids)
 
       rival = loose.pick_rival(canvas.ids, edit rng) else continue
+      (loser, winner) = (canvas.ids.at(loose.cell), canvas.ids.at(rival))
+      is_one_way = style.weights[canvas.regions[loser].label] == 0.0
+      if is_one_way and (quotas[loser] <= 0 or quotas[winner] <= 0) { continue }
+
       if happens(style.chance_to_adopt(canvas, loose.cell, rival, cohesion), edit rng) {
         spec before = canvas
-        _ = canvas.try_adopt(loose.cell, rival)
+        if canvas.try_adopt(loose.cell, rival) and is_one_way {
+          quotas[loser] -= 1
+          quotas[winner] -= 1
+        }
+
         proof contacts_carry_over(old canvas, before, canvas)
       }
     }
   }
+}
+
+// How many cells each region of weight 0 may lose at this stage, and how many each other region may
+// take from those. Such cells never go back, so if one stage used up a range, borders would stay
+// square from then on. The stages get 1/2, 1/6, 1/12 and so on of it, which never add up to 1.
+fn Style.one_way_quotas(self, canvas: Canvas, stage: Int) -> List<i128> {
+  require stage > 0
+  proved require @weighs_labels_of(canvas)
+  claim result.size == canvas.regions.size
+
+  List.filled_by(canvas.regions.size, id => {
+    region = canvas.regions[id]
+    spare_percent = if @weights[region.label] == 0.0 {
+      100 - i128(region.range.min_percent)
+    } else {
+      i128(region.range.max_percent) - 100
+    }
+
+    region.nominal_area * spare_percent / 100 / (stage * (i128(stage) + 1))
+  })
 }
 
 // Finds the cells on borders. At least one cell of each doubled block is left out, or smoothing
@@ -148,7 +183,13 @@ fn Style.chance_to_adopt(self, canvas: Canvas, cell: Cell, rival: Cell, cohesion
 
   ring = canvas.ring(cell)
   lead = ring.count(label => label == current) - ring.count(label => label == proposed)
-  odds_against = @weights[current] / @weights[proposed] * cohesion.powi(lead)
+
+  // A label of weight 0 can't win a cell back, so noise would never be smoothed away, and a push
+  // would take its whole edge. Only its surroundings count.
+  if @weights[current] == 0.0 { return 1.0 / (1.0 + @cohesion().powi(lead)) }
+
+  ratio = (@weights[current] / @weights[proposed]).clamp(1.0 / max_weight_ratio, max_weight_ratio)
+  odds_against = ratio * cohesion.powi(lead)
   1.0 / (1.0 + odds_against)
 }
 

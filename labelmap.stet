@@ -30,8 +30,8 @@ pub type RegionId = regions.RegionId
 
 // An option may name a label that the map doesn't have, so that one Options can serve many maps.
 pub data Options<Label: Key + Copy + Owned> {
-  // How hard each label pushes into its neighbors. Only ratios matter. A label that's left out has
-  // a weight of 1, and one with a weight of 0 never gains a cell.
+  // How hard each label pushes into its neighbors. Only ratios matter, and one above 4 counts as 4.
+  // A label that's left out has a weight of 1, and one with a weight of 0 never gains a cell.
   weights: Map<Label, F64> = Map(),
   // Pairs of labels that may not share an edge. The order within a pair doesn't matter.
   keep_apart: List<(Label, Label)> = [],
@@ -208,7 +208,7 @@ fn grow(edit canvas: Canvas, doublings: Int, style: Style, edit rng: random.Rng)
     spec before = canvas
     canvas.double()
     spec doubled = canvas
-    borders.reshape(edit canvas, style, edit rng)
+    borders.reshape(edit canvas, style, done + 1, edit rng)
     proof contacts_carry_over(old canvas, before, doubled)
     proof contacts_carry_over(old canvas, doubled, canvas)
     proof places.shrinking_never_gains(

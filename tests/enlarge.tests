@@ -263,6 +263,13 @@ test "only the ratio of two weights matters, and the default is 1" {
     == enlarge_text(coast, 2, weighted(1.0, 2.0))
 }
 
+test "a ratio above 4 counts as 4" {
+  (water, land) = each((1.0, 4.0), (4.0, 1.0))
+  at_limit = enlarge_text(coast, 3, weighted(water, land))
+  expect enlarge_text(coast, 3, weighted(water.powi(9), land.powi(9))) == at_limit
+  expect enlarge_text(coast, 3, weighted(min(water, 3.5), min(land, 3.5))) != at_limit
+}
+
 test "a label of weight 0 never gains a cell" {
   map = enlarge_text(coast, 2, weighted(0.0, each(0.0, 1.0)))
   expect map.labels.rows.all(row => not row[16..].has('~'))
@@ -298,6 +305,13 @@ test "an island is still reshaped at the fifth doubling, however hard either sid
   text = "~~~~\n~..~\n~..~\n~~~~"
   options = weighted(water, land)
   expect enlarge_text(text, 5, options).labels != enlarge_text(text, 4, options).labels.doubled()
+}
+
+test "regions that trade cells with each other don't use up their ranges on one of weight 0" {
+  weights = Map.of_pairs([('~', 0.0), ('.', 0.05)])
+  options = Options { weights, area: AreaRange { min_percent: 56, max_percent: 125 } }
+  map = enlarge_text("~~\n.T", 6, options, seed: each(0..10))
+  expect survey.blocky_regions(map.region_ids.rows, 2).is_empty()
 }
 
 fn positive_weight(edit rng: random.Rng) -> F64 { [1e-9, 0.05, 1.0, 1.5, 1e9][rng.below(5)] }
