@@ -148,6 +148,18 @@ test "the random numbers decide the map" {
   expect enlarge_text(island, 3, seed: 5).labels != enlarge_text(island, 3, seed: 6).labels
 }
 
+test "a second call with the same generator gives another map" {
+  painted = labelmap.parse(island)
+  var rng = random.new(1)
+  first = labelmap.enlarge(painted, 3, edit rng)
+  expect labelmap.enlarge(painted, 3, edit rng) != first
+}
+
+test "the default options are the ones in README.md" {
+  area = AreaRange { min_percent: 75, max_percent: 125 }
+  expect Options<Char> {} == Options { roughness: 0.5, area }
+}
+
 test "fewer doublings give an earlier stage of the same map" {
   (earlier, later) = (enlarge_text(island, 3).region_ids, enlarge_text(island, 4).region_ids)
   for y, row in earlier.rows {
@@ -212,6 +224,14 @@ test "a range of exactly 100 percent keeps a label's regions square" {
   expect map.labels != square
 }
 
+test "a label's own range replaces the general one, even if it's wider" {
+  exact = AreaRange { min_percent: 100, max_percent: 100 }
+  wide = AreaRange { min_percent: 0, max_percent: 200 }
+  area_by_label = Map.of_pairs([('~', wide), ('.', wide), ('T', wide)])
+  expect enlarge_text(island, 3, Options { area: exact, area_by_label })
+    == enlarge_text(island, 3, Options { area: wide })
+}
+
 type Terrain = water | land
 
 test "a label can be a variant or a text" {
@@ -254,6 +274,13 @@ test "a heavier label gains more ground" {
   land =
     [0.25, 1.0, 4.0].map(weight => enlarge_text(coast, 3, weighted(1.0, weight)).regions[1].area)
   expect land[0] < land[1] < land[2]
+}
+
+test "the ground that a range allows is gained all along a border" {
+  area = AreaRange { min_percent: 95, max_percent: 105 }
+  map = enlarge_text(coast.repeat(50), 1, Options { ..weighted(0.0, 1.0), area })
+  gains = map.labels.rows.chunks(200).map(rows => rows.count(row => row[7] == '.'))
+  expect gains.size == 4 and gains.all(gain => gain > gains.sum() / 8)
 }
 
 test "only the ratio of two weights matters, and the default is 1" {
@@ -393,6 +420,11 @@ test "no new labels touch if all that don't are kept apart" (seed: u64) {
     .filter(pair => pair.0 < pair.1 and not touching.has(pair))
   options = Options { ..random_options(edit rng), keep_apart }
   expect survey.borders(labelmap.enlarge(painted, 2, edit rng, options).labels.rows) == touching
+}
+
+test "keeping labels apart changes nothing if they never meet" {
+  text = "~~.T^\n~..T^"
+  expect enlarge_text(text, 3, Options { keep_apart: [('~', '^')] }) == enlarge_text(text, 3)
 }
 
 test "a painting in which forbidden labels share an edge is refused" {
