@@ -13,6 +13,9 @@
   neighbors. A ratio above 4 counts as 4, since a harder push makes straight borders. It could be
   refused instead. A label of weight 0 can only be nibbled, so its small regions stay squarish unless
   their range is wide, and a border between two such labels can't move at all.
+- **Should `parse` refuse invisible characters?** Here each code point is a cell. So a CR with no LF
+  after it is a label, and an emoji of two code points is two cells. If the rows still have the same
+  length, there's no error.
 
 ## Rules that always hold
 1. No island, lake or narrow connection is cut, joined to another or lost: each label has the same
@@ -35,4 +38,5 @@
   1/12 and so on, so each scale gets some detail. Its neighbors gain from it by the same shares.
 - A label that's kept apart from itself is refused, since a doubled cell touches its own label.
 - A call that fails draws no random numbers.
-- `parse` trims nothing. A space is a label, and a blank line is a row of the wrong length.
+- `parse` drops only line endings (LF or CR LF) and a byte order mark at the start. A space is a
+  label, and a blank line is a row of the wrong length.

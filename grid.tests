@@ -1,3 +1,7 @@
+import random
+
+import ./survey
+
 test "a cell is found by its column and row" {
   var grid = parse("abc\nd≈f\n")
   expect (grid.width, grid.height) == (3, 2)
@@ -21,3 +25,14 @@ test "a grid is a rectangle with at least one cell" {
 expect parse("ab\ncd").doubled() == parse("aabb\naabb\nccdd\nccdd")
 expect parse("AB\nCD").map(letter => letter.lower_ascii()) == parse("ab\ncd")
 expect to_text(parse("a≈\ncd\n")) == "a≈\ncd"
+
+test "a space is a label, but a byte order mark at the start isn't" {
+  expect parse("\u{feff} a \n   ").rows == [[' ', 'a', ' '], [' ', ' ', ' ']]
+}
+
+test "a grid reads back as it was written" (seed: u64) {
+  var rng = random.new(seed)
+  labels = " \t~≈🌲".char_list()
+  grid = Grid.of_rows(survey.random_map(edit rng)).map(number => labels[number])
+  expect parse(to_text(grid)) == grid
+}

@@ -91,7 +91,8 @@ pub fn parse(text: Str) -> Grid<Char> fails GridError {
   grid.parse(text)
 }
 
-// Writes a grid as `parse` reads it, with no line break after the last row.
+// Writes a grid as `parse` reads it, with no line break after the last row. Nothing is escaped, so
+// a label that's a CR, an LF or a byte order mark may not read back.
 pub fn to_text(labels: Grid<Char>) -> Text {
   claim never panics
 
