@@ -7,12 +7,18 @@
 - **What if forbidden labels already touch in the painting?** If they share an edge, the map is
   refused, and the failure names the two cells. If they only meet at a corner, it's accepted, and
   they may still meet at that corner afterward.
+- **May a lake open to the sea at a corner?** Here it may, if the two have different labels and meet
+  where two more labels do, such as land and forest. `keep_apart` prevents it. The alternative is to
+  open no new border at all, which would leave `keep_apart` nothing to refuse.
 - **What is the allowed range of an area?** Here it's a percentage of what was painted, scaled to
   the grid, so one range suits regions of all sizes. It can be set for each label.
+- **Should cells be swapped in pairs?** Here they change one at a time, so a range of exactly 100%
+  keeps a region's square outline. If no region may shrink, as with 100% to 200%, or none may grow,
+  the whole map is only scaled up, with no error. Swaps would let such borders move.
 - **What do the weights weigh?** Here each label has one, which says how hard it pushes into its
   neighbors. A ratio above 4 counts as 4, since a harder push makes straight borders. It could be
-  refused instead. A label of weight 0 can only be nibbled, so its small regions stay squarish unless
-  their range is wide, and a border between two such labels can't move at all.
+  refused instead. A label of weight 0 can only be nibbled, so its small regions stay squarish
+  unless their range is wide, and a border between two such labels can't move at all.
 - **Should `parse` refuse invisible characters?** Here each code point is a cell. So a CR with no LF
   after it is a label, and an emoji of two code points is two cells. If the rows still have the same
   length, there's no error.
@@ -33,7 +39,6 @@
 - A narrow connection is never closed, but it may thin to one fine cell.
 - Each painted cell keeps at least one fine cell of its own region, and a region spreads no further
   than the painted cells around it.
-- Cells change one at a time, so a range of exactly 100% keeps a region's square outline.
 - A region of weight 0 loses at most 1/2 of what its range allows at the first doubling, then 1/6,
   1/12 and so on, so each scale gets some detail. Its neighbors gain from it by the same shares.
 - A label that's kept apart from itself is refused, since a doubled cell touches its own label.

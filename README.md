@@ -51,6 +51,9 @@ across edges, so paint a river or a bridge with cells that share edges, and not 
 | `area` | 75% to 125% | How far each region may shrink or grow from its painted share of the map. |
 | `area_by_label` | none | A different range for the regions of some labels. |
 
+A border only moves if one side may shrink and the other may grow, so leave room on both sides of
+100%. A weight of 0 leaves small regions squarish, and a weight of 0.25 looks more natural.
+
 | In the result | Meaning |
 |-|-|
 | `labels` | The fine grid. Read it with `at(cell)`, `get(cell)` or `rows[y][x]`. |
@@ -60,6 +63,7 @@ across edges, so paint a river or a bridge with cells that share edges, and not 
 
 `enlarge` fails with an `EnlargeError` if an argument is out of range, if labels that are to be kept
 apart already share an edge, or if the result would have 2^32 cells or more, since ids have 32 bits.
+It doesn't check that the result fits in memory, so limit any `doublings` that come from outside.
 With the same seed, fewer doublings give an earlier stage of the same map.
 
 ## The demo
@@ -69,8 +73,8 @@ With the same seed, fewer doublings give an earlier stage of the same map.
     tmp/demo demo/island.txt --doublings 5 --seed 3 --svg > tmp/island.svg
 
 Its 16 by 10 island grows to 4,096 by 2,560 cells in about 0.2 s, with about 10 bytes of memory for
-each cell. Borders cost the most, so a painting of pure noise takes some 40 times as long for a
-result of the same size.
+each cell. Borders cost the most, so a painting of pure noise takes some 40 times as long, and
+4 times the memory, for a result of the same size.
 
 ## What's proved
 
@@ -108,15 +112,16 @@ doesn't cover your own calls of a Grid's or a Cell's methods: `at` panics for a 
 
 ## What's only tested
 
-- That borders do move, and what roughness and weights above 0 do to them. A map that was only
-  scaled up would meet every claim.
+- That borders do move, and what roughness and weights do to them. A map that was only scaled up
+  would meet every claim. The tests of outlines use ranges that are at least as wide as the default.
+- The options' defaults, and that a call advances the generator.
 - That a seed repeats its map, that fewer doublings give an earlier stage, and that a label of
   weight 0 doesn't win back at one stage what it lost at another.
 - That a new border only opens between regions that met at a corner of four.
 - The number of each label's regions if corners count as connections. What's proved is that the same
   regions meet at corners.
 - That `painted_cell` is a region's first cell.
-- What `parse` and `to_text` return, and the demo.
+- What `parse`, `to_text` and `Grid.get` return, and the demo.
 - That a program with its own type of label can import the package and be released.
 
 Generated paintings are up to 6 by 6. The layout and the stages are also tried on ten fixed ones,
