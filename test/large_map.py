@@ -1,5 +1,5 @@
 #!/usr/bin/env python3
-"""Runs the built demo at a real size, and counts the regions in what it prints."""
+"""Runs the built demo at a real size, and checks the regions and the detail in what it prints."""
 import subprocess
 import tempfile
 from collections import Counter
@@ -31,3 +31,4 @@ with tempfile.TemporaryDirectory() as folder:
         rows = subprocess.check_output(command, text=True).split()
         assert (len(rows[0]), len(rows)) == (1024, 640)
         assert region_counts(rows) == painted, f"the regions changed at roughness {roughness}"
+        assert rows[0::2] != rows[1::2], f"the last doubling moved nothing at roughness {roughness}"
