@@ -2,8 +2,12 @@
 """Runs the built demo at a real size, and checks the regions and the detail in what it prints."""
 import subprocess
 import tempfile
+import zlib
 from collections import Counter
 from pathlib import Path
+
+# For each roughness, the CRC-32 of the map that the demo's seed has always given.
+CHECKSUMS = {"0": 0x31E85050, "0.5": 0x42E8359C, "1": 0x9DB372C1}
 
 
 def region_counts(rows):
@@ -26,9 +30,11 @@ with tempfile.TemporaryDirectory() as folder:
     demo = Path(folder) / "demo"
     subprocess.run(["stet", "build", "demo/main.stet", "-o", demo], check=True)
     painted = region_counts(Path("demo/island.txt").read_text().split())
-    for roughness in ["0", "0.5", "1"]:
+    for roughness, checksum in CHECKSUMS.items():
         command = [demo, "demo/island.txt", "--doublings", "6", "--roughness", roughness]
-        rows = subprocess.check_output(command, text=True).split()
+        printed = subprocess.check_output(command)
+        assert zlib.crc32(printed) == checksum, f"the seed's map changed at roughness {roughness}"
+        rows = printed.decode().split()
         assert (len(rows[0]), len(rows)) == (1024, 640)
         assert region_counts(rows) == painted, f"the regions changed at roughness {roughness}"
         assert rows[0::2] != rows[1::2], f"the last doubling moved nothing at roughness {roughness}"
