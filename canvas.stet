@@ -20,6 +20,7 @@ import ./ring {
   Ring, arc_has_one_owner, are_at, are_owners_of, border_around, is_beside, is_connected_around,
   is_safe_change, keeps_layout, loser_keeps_border, meet_around, winner_already_meets,
 }
+import ./travelers { Traveler }
 
 // The caller's labels are numbered from 0.
 pub type LabelId = Size
@@ -79,6 +80,7 @@ pub type Canvas {
   pub readonly ids: Grid<RegionId>,  // Each cell's region, as a position in `regions`.
   pub readonly regions: List<RegionState>,
   pub readonly forbidden: LabelPairs,
+  pub readonly travelers: List<Traveler>,
 }
   claim @ids.width * @ids.height <= max_cells
   claim has_only_ids_below(@ids, @regions.size)
@@ -127,6 +129,7 @@ pub fn Canvas.new(
   take ids: Grid<RegionId>,
   take regions: List<RegionState>,
   take forbidden: LabelPairs,
+  take travelers: List<Traveler>,
 ) -> Canvas fails ForbiddenContact {
   proved require ids.width * ids.height <= max_cells
   proved require has_only_ids_below(ids, regions.size)
@@ -141,7 +144,7 @@ pub fn Canvas.new(
   claim succeeds == old has_no_forbidden_contact(ids, regions, forbidden)
   claim if fails contact { contact.is_in(old ids, old regions, old forbidden) }
 
-  unchecked = Canvas { ids, regions, forbidden: Set() }
+  unchecked = Canvas { ids, regions, forbidden: Set(), travelers }
   unchecked.check_contacts(forbidden)
   Canvas { ..unchecked, forbidden }
 }
@@ -245,6 +248,7 @@ pub fn Canvas.try_adopt(edit self, cell: Cell, neighbor: Cell) -> Bool {
   surroundings = @ring(cell)
   if not keeps_layout(surroundings, current, proposed) { return false }
   if @forbidden_neighbor(cell, proposed, @forbidden) is not none { return false }
+  if @travelers.any(traveler => traveler.gains_way(@ids, cell, winner)) { return false }
 
   spec before = @ids
   @ids.set(cell, winner)

@@ -14,7 +14,7 @@ fn doubled_canvas(rows: List<List<Int>>, range: AreaRange = any_area) -> Canvas 
     RegionState(label, areas[id], range)
   })
 
-  var canvas = Canvas(found.ids, states, Set())
+  var canvas = Canvas(found.ids, states, Set(), [])
   canvas.double()
   canvas
 }

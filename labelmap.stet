@@ -21,6 +21,7 @@ import ./contacts { keeps_contacts, keeps_enclosures, keeps_sides, meet }
 import ./grid
 import ./places { never_gains, stays_in_place }
 import ./regions { area_of, ids_match_connections, max_cells }
+import ./travelers { Traveler }
 
 pub type AreaRange = area.AreaRange
 pub type Cell = grid.Cell
@@ -40,6 +41,16 @@ pub data Options<Label: Key + Copy + Owned> {
   // The range for each region whose label isn't in `area_by_label`.
   area: AreaRange = AreaRange { min_percent: 75, max_percent: 125 },
   area_by_label: Map<Label, AreaRange> = Map(),
+  // The ways that have to stay wide enough to travel. Their order doesn't matter.
+  passages: List<Passage<Label>> = [],
+}
+
+// The ground that one kind of traveler can use. The traveler is a square, which fits through every
+// way that was painted on these labels, and gets no new way between their regions.
+pub data Passage<Label: Key + Copy + Owned> {
+  labels: List<Label>,
+  // The square's side, from 1 to 100 percent of a painted cell's. It's rounded up to fine cells.
+  width_percent: Int,
 }
 
 // A region of the painting, and what became of it.
@@ -66,6 +77,8 @@ pub type EnlargeError =
   | bad_area_range(AreaRange)
   | kept_apart_from_itself
   | already_touching(Cell, Cell)
+  | bad_passage_width(Int)
+  | passage_without_labels
 
 EnlargeError is Shown {
   fn text(self) -> Text {
@@ -80,6 +93,8 @@ EnlargeError is Shown {
       :already_touching(a, b) =>
         "the painted cells ({a.x}, {a.y}) and ({b.x}, {b.y}) share an edge, "
           + "but their labels are to be kept apart"
+      :bad_passage_width(percent) => "a passage's width of {percent}% isn't between 1% and 100%"
+      :passage_without_labels => "a passage has no labels"
     }
   }
 }
@@ -156,7 +171,8 @@ pub fn enlarge<Label: Key + Copy + Owned>(
   })
 
   forbidden = number_pairs(options.keep_apart, label_ids)
-  var canvas = Canvas(found.ids, states, forbidden) catch contact {
+  travelers = options.passages.map(passage => passage.traveler(labels))
+  var canvas = Canvas(found.ids, states, forbidden, travelers) catch contact {
     fail :already_touching(contact.cell, contact.neighbor)
   }
 
@@ -253,6 +269,13 @@ fn Options.style(self, label_ids: Map<Label, LabelId>) -> Style {
   Style { roughness: @roughness, weights }
 }
 
+// `labels` has each region's label.
+fn Passage.traveler(self, labels: [Label]) -> Traveler {
+  require 1 <= @width_percent <= 100
+
+  Traveler { usable: labels.map(label => @labels.has(label)), width_percent: @width_percent }
+}
+
 fn Options.check(self) fails EnlargeError {
   claim succeeds == @are_valid()
   claim if fails error { @have_fault(error) }
@@ -265,6 +288,12 @@ fn Options.check(self) fails EnlargeError {
   if not (0.0 <= @roughness <= 1.0) { fail :bad_roughness(@roughness) }
   for range in @area_by_label.values() + [@area] {
     if not range.is_valid() { fail :bad_area_range(range) }
+  }
+
+  // The order of the passages mustn't decide which fault is reported.
+  if @passages.any(passage => passage.labels.is_empty()) { fail :passage_without_labels }
+  for percent in @passages.map(passage => passage.width_percent).sorted() {
+    if not (1 <= percent <= 100) { fail :bad_passage_width(percent) }
   }
 }
 

@@ -19,7 +19,10 @@ pub spec fn Options.are_valid(self) -> Bool {
     and (every (a, b) in @keep_apart { a != b })
     and 0.0 <= @roughness <= 1.0
     and is_area_range(@area)
-    and every _, range in @area_by_label { is_area_range(range) }
+    and (every _, range in @area_by_label { is_area_range(range) })
+    and every passage in @passages {
+      passage.labels.size > 0 and 1 <= passage.width_percent <= 100
+    }
 }
 
 pub spec fn is_weight(weight: F64) -> Bool { weight.is_finite() and weight >= 0.0 }
@@ -54,6 +57,9 @@ pub spec fn Options.have_fault(self, error: EnlargeError) -> Bool {
     :bad_area_range(bad) =>
       not is_area_range(bad) and (@area == bad or any _, range in @area_by_label { range == bad })
     :kept_apart_from_itself => any (a, b) in @keep_apart { a == b }
+    :bad_passage_width(bad) => not (1 <= bad <= 100)
+      and any passage in @passages { passage.width_percent == bad }
+    :passage_without_labels => any passage in @passages { passage.labels.size == 0 }
     else => false
   }
 }
