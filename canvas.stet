@@ -20,7 +20,7 @@ import ./ring {
   Ring, arc_has_one_owner, are_at, are_owners_of, border_around, is_beside, is_connected_around,
   is_safe_change, keeps_layout, loser_keeps_border, meet_around, winner_already_meets,
 }
-import ./travelers { Traveler }
+import ./travelers { Scale, Traveler }
 
 // The caller's labels are numbered from 0.
 pub type LabelId = Size
@@ -81,6 +81,8 @@ pub type Canvas {
   pub readonly regions: List<RegionState>,
   pub readonly forbidden: LabelPairs,
   pub readonly travelers: List<Traveler>,
+  pub readonly painted: Grid<RegionId>,  // What `ids` was at first.
+  pub readonly scale: Scale,
 }
   claim @ids.width * @ids.height <= max_cells
   claim has_only_ids_below(@ids, @regions.size)
@@ -144,7 +146,7 @@ pub fn Canvas.new(
   claim succeeds == old has_no_forbidden_contact(ids, regions, forbidden)
   claim if fails contact { contact.is_in(old ids, old regions, old forbidden) }
 
-  unchecked = Canvas { ids, regions, forbidden: Set(), travelers }
+  unchecked = Canvas { ids, regions, forbidden: Set(), travelers, painted: ids, scale: 1 }
   unchecked.check_contacts(forbidden)
   Canvas { ..unchecked, forbidden }
 }
@@ -220,6 +222,7 @@ pub fn Canvas.double(edit self) {
   proof areas_fit(self)
   spec before = @ids
   @ids = @ids.doubled()
+  @scale *= 2
   proof doubling_keeps_contacts(before, @ids)
   proof doubling_cuts_nothing(before, @ids)
   prove every id in 0..@regions.size { area_of(@ids, id) == 4 * area_of(before, id) } by {
@@ -248,7 +251,10 @@ pub fn Canvas.try_adopt(edit self, cell: Cell, neighbor: Cell) -> Bool {
   surroundings = @ring(cell)
   if not keeps_layout(surroundings, current, proposed) { return false }
   if @forbidden_neighbor(cell, proposed, @forbidden) is not none { return false }
-  if @travelers.any(traveler => traveler.gains_way(@ids, cell, winner)) { return false }
+  for traveler in @travelers {
+    if traveler.gains_way(@ids, cell, winner) { return false }
+    if traveler.may_lose_way(@painted, @ids, @scale, cell, winner) { return false }
+  }
 
   spec before = @ids
   @ids.set(cell, winner)

@@ -181,8 +181,8 @@ pub fn enlarge<Label: Key + Copy + Owned>(
 
   fine_labels = canvas.labeled(labels)
   proof numbers_keep_labels_apart(fine_labels, canvas, label_ids, options.keep_apart)
-  proof contacts.sides_are_kept(found.ids, canvas.ids)
-  proof contacts.enclosures_are_kept(found.ids, canvas.ids)
+  proof contacts.sides_are_kept(canvas.painted, canvas.ids)
+  proof contacts.enclosures_are_kept(canvas.painted, canvas.ids)
   Enlarged {
     labels: fine_labels,
     regions: List.filled_by(labels.size, id => Region {
@@ -191,7 +191,7 @@ pub fn enlarge<Label: Key + Copy + Owned>(
       painted_area: painted_areas[id],
       area: canvas.regions[id].area,
     }),
-    painted_region_ids: found.ids,
+    painted_region_ids: canvas.painted,
     region_ids: canvas.ids,
   }
 }

@@ -103,6 +103,22 @@ pub fn expect_same_layout(before: Picture, after: Picture) {
   expect sides(after.ids) == sides(before.ids)
 }
 
+// Each cell of `earlier` keeps one of its four children, and each child is in its parent's region
+// or in the one across an edge that it lies on.
+pub fn expect_next_stage(earlier: [List<u32>], later: [List<u32>]) {
+  for y, row in earlier {
+    for x, id in row {
+      expect later[2 * y..2 * y + 2].any(fine => fine[2 * x..2 * x + 2].has(id))
+      for (right, down) in [(0, 0), (1, 0), (0, 1), (1, 1)] {
+        child = later[2 * y + down][2 * x + right]
+        expect child == id
+          or row.get(x + 2 * right - 1) == child
+          or earlier.get(y + 2 * down - 1)?.get(x) == child
+      }
+    }
+  }
+}
+
 fn labels_by_region(picture: Picture) -> Set<(u32, Int)> {
   var pairs = Set<(u32, Int)>()
   for y, row in picture.ids {

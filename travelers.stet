@@ -1,14 +1,21 @@
 // Decides whether a cell can change its region without changing where a traveler can go.
 
 import ./grid { Cell, Grid }
-import ./regions { RegionId }
+import ./regions { RegionId, max_cells }
 
 pub type Percent = Int where 1 <= it <= 100
+
+// How many fine cells a painted cell's block is across.
+pub type Scale = Int where 1 <= it <= max_cells
 
 // The square that uses a passage. `usable` says of each region whether its label is in the passage.
 pub data Traveler { usable: List<Bool>, width_percent: Percent }
 
 pub fn Traveler.can_use(self, id: RegionId) -> Bool { id < @usable.size and @usable[id] }
+
+pub fn Traveler.can_stand(self, ids: Grid<RegionId>, cell: Cell) -> Bool {
+  ids.has(cell) and @can_use(ids.at(cell))
+}
 
 // Whether giving the cell to `winner` would open a border between two of the traveler's regions.
 pub fn Traveler.gains_way(self, ids: Grid<RegionId>, cell: Cell, winner: RegionId) -> Bool {
@@ -42,3 +49,74 @@ fn border_near(ids: Grid<RegionId>, center: Cell, first: RegionId, second: Regio
 
   false
 }
+
+// Whether giving the cell to `winner` could close one of the traveler's ways.
+pub fn Traveler.may_lose_way(
+  self,
+  painted: Grid<RegionId>,
+  ids: Grid<RegionId>,
+  scale: Scale,
+  cell: Cell,
+  winner: RegionId,
+) -> Bool {
+  require ids.has(cell)
+
+  if not @can_stand(ids, cell) or @can_use(winner) { return false }
+
+  // Any obstacle will do. If only the one that wins the cell were tried, small bumps would be hard
+  // to wear away, and a passage would gain ground.
+  not cell.neighbors().any(obstacle => {
+    ids.has(obstacle)
+      and not @can_stand(ids, obstacle)
+      and @can_step_back(painted, ids, scale, cell, obstacle)
+  })
+}
+
+// A square that covers the cell has its edge against the obstacle. No way is lost if each such
+// square, and the next one to either side, can step back a cell. For a side of 3:
+//
+//           ~          the obstacle
+//     . . . . . . .    fronts, with the cell in the middle
+//     . . . . . . .
+//     . . . . . . .    rears
+//     ? ? ? ? ? ? ?    the cells behind them
+//
+// The cells between a front and its rear aren't read. That refuses a few changes where no square
+// fits, but the cost grows with the square's side and not with its area.
+fn Traveler.can_step_back(
+  self,
+  painted: Grid<RegionId>,
+  ids: Grid<RegionId>,
+  scale: Scale,
+  cell: Cell,
+  obstacle: Cell,
+) -> Bool {
+  require ids.has(cell), cell.is_next_to(obstacle)
+
+  side = @side(scale)
+  back = Cell { x: cell.x - obstacle.x, y: cell.y - obstacle.y }
+  for along in [Cell { x: back.y, y: back.x }, Cell { x: -back.y, y: -back.x }] {
+    for distance in 0..=side {
+      front = moved(cell, along, distance)
+      if not @can_stand(ids, front) or not @can_stand(ids, moved(front, back, side - 1)) { break }
+      if not @can_stand(ids, moved(front, back, side)) { return false }
+
+      // A square that stepped off a block of its own ground could have been that block's stop.
+      home = home_of(front, scale)
+      leaves_block = home != home_of(moved(front, back, 1), scale)
+      if leaves_block and @can_stand(painted, home) { return false }
+    }
+  }
+
+  true
+}
+
+// The square's side in fine cells. It's rounded up, so a doubling never more than doubles it.
+fn Traveler.side(self, scale: Scale) -> Int { (scale * @width_percent).ceil_div(100) }
+
+fn moved(cell: Cell, step: Cell, count: Int) -> Cell {
+  Cell { x: cell.x + step.x * count, y: cell.y + step.y * count }
+}
+
+// The painted cell whose block a fine cell is in.
+fn home_of(cell: Cell, scale: Scale) -> Cell { Cell { x: cell.x / scale, y: cell.y / scale } }

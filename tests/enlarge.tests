@@ -91,7 +91,7 @@ test "the layout is kept on wide maps, on thin ones and through many doublings" 
   maps = stages(Grid.of_rows(rows), doublings, rng.next(), random_options(edit rng))
 
   survey.expect_same_layout(picture(maps[0]), picture(maps[doublings]))
-  expect_next_stage(maps[doublings - 1].region_ids.rows, maps[doublings].region_ids.rows)
+  survey.expect_next_stage(maps[doublings - 1].region_ids.rows, maps[doublings].region_ids.rows)
 }
 
 test "a painted cell keeps some of its ground, and spreads no further than the next" (seed: u64) {
@@ -169,28 +169,12 @@ test "fewer doublings give an earlier stage of the same map" {
   }
 }
 
-// Each cell of `earlier` keeps one of its four children, and each child is in its parent's region
-// or in the one across an edge that it lies on.
-fn expect_next_stage(earlier: [List<u32>], later: [List<u32>]) {
-  for y, row in earlier {
-    for x, id in row {
-      expect later[2 * y..2 * y + 2].any(fine => fine[2 * x..2 * x + 2].has(id))
-      for (right, down) in [(0, 0), (1, 0), (0, 1), (1, 1)] {
-        child = later[2 * y + down][2 * x + right]
-        expect child == id
-          or row.get(x + 2 * right - 1) == child
-          or earlier.get(y + 2 * down - 1)?.get(x) == child
-      }
-    }
-  }
-}
-
 test "on any map, each doubling goes on from the stage before it" (seed: u64) {
   var rng = random.new(seed)
   painted = Grid.of_rows(survey.random_map(edit rng))
   maps = stages(painted, 4, seed, random_options(edit rng))
   for stage in 1..maps.size {
-    expect_next_stage(maps[stage - 1].region_ids.rows, maps[stage].region_ids.rows)
+    survey.expect_next_stage(maps[stage - 1].region_ids.rows, maps[stage].region_ids.rows)
   }
 }
 
