@@ -3,7 +3,7 @@
 
 import cli
 import io
-import labelmap { Options }
+import labelmap { Options, Passage }
 import random
 
 import ./svg
@@ -16,6 +16,7 @@ data Arguments {
   doublings: Int = 2,    // how many times to double it
   seed: Int = 1,         // each seed gives a different map
   roughness: F64 = 0.5,  // from 0 for rounded to 1 for ragged
+  passage: Int?,         // keep ways over dry ground this wide, in percent of a painted cell
   svg: Bool,             // print an SVG picture in place of text
 }
 
@@ -25,10 +26,14 @@ fn main() -> u8 {
   arguments = cli.read<Arguments>("demo") catch e { return cli.report(e) }
   text: Text = if arguments.painting is some(file) { io.read_text(file.path()) } else { island }
 
-  options = Options {
+  var options = Options {
     weights: Map.of_pairs([('T', 1.5)]),
     keep_apart: [('~', '^')],
     roughness: arguments.roughness,
+  }
+
+  if arguments.passage is some(width_percent) {
+    options.passages.push(Passage { labels: ['.', 'T', '^'], width_percent })
   }
 
   var rng = random.new(arguments.seed)

@@ -38,3 +38,12 @@ with tempfile.TemporaryDirectory() as folder:
         assert (len(rows[0]), len(rows)) == (1024, 640)
         assert region_counts(rows) == painted, f"the regions changed at roughness {roughness}"
         assert rows[0::2] != rows[1::2], f"the last doubling moved nothing at roughness {roughness}"
+
+    # This takes under half a second. The limit leaves room for a busy machine.
+    command = [demo, "--doublings", "8", "--passage", "25"]
+    rows = subprocess.check_output(command, text=True, timeout=10).split()
+    assert (len(rows[0]), len(rows)) == (4096, 2560)
+
+    # A square of 64 has to get along the neck that's painted at (2, 4) to (2, 6).
+    neck = [row[256 : 4 * 256] for row in rows[5 * 256 : 6 * 256]]
+    assert all("." * 64 in row for row in neck), "the western neck is too narrow"
