@@ -3,7 +3,7 @@
 
 must only panic explicitly
 
-part proofs/adopting, proofs/doubling, proofs/meeting
+part proofs/adopting, proofs/doubling, proofs/meeting, proofs/traveling
 
 import ./area { AreaRange, is_within }
 import ./contacts {
@@ -20,7 +20,8 @@ import ./ring {
   Ring, arc_has_one_owner, are_at, are_owners_of, border_around, is_beside, is_connected_around,
   is_safe_change, keeps_layout, loser_keeps_border, meet_around, winner_already_meets,
 }
-import ./travelers { Scale, Traveler }
+import ./travelers { Scale, Traveler, borders_neighbors }
+import ./ways { opens_no_way }
 
 // The caller's labels are numbered from 0.
 pub type LabelId = Size
@@ -90,6 +91,8 @@ pub type Canvas {
   claim has_whole_regions(@ids)
   claim has_true_areas(@ids, @regions)
   claim has_no_forbidden_contact(@ids, @regions, @forbidden)
+  claim @ids.width == @painted.width * @scale
+  claim every traveler in @travelers { traveler.is_suited_by(@painted, @ids, @scale) }
 
 pub spec fn label_of(regions: [RegionState], id: RegionId) -> Int {
   if id < regions.size { regions[id].label } else { -1 }
@@ -142,6 +145,10 @@ pub fn Canvas.new(
     identical((result.ids, result.regions, result.forbidden), old (ids, regions, forbidden))
   }
 
+  claim if succeeds {
+    identical((result.painted, result.travelers), old (ids, travelers))
+  }
+
   claim if succeeds { result.regions.size == old regions.size }
   claim succeeds == old has_no_forbidden_contact(ids, regions, forbidden)
   claim if fails contact { contact.is_in(old ids, old regions, old forbidden) }
@@ -181,6 +188,8 @@ spec fn Canvas.is_clear_before(self, x: Int, y: Int, forbidden: LabelPairs) -> B
 // Whether this canvas keeps the same rules as an earlier one, with areas `growth` times as large.
 pub spec fn Canvas.has_rules_of(self, earlier: Canvas, growth: Int) -> Bool {
   identical(@forbidden, earlier.forbidden)
+    and identical(@travelers, earlier.travelers)
+    and identical(@painted, earlier.painted)
     and @regions.size == earlier.regions.size
     and every id, region in @regions {
       region.label == earlier.regions[id].label
@@ -223,6 +232,10 @@ pub fn Canvas.double(edit self) {
   spec before = @ids
   @ids = @ids.doubled()
   @scale *= 2
+  prove every traveler in @travelers { traveler.is_suited_by(@painted, @ids, @scale) } by {
+    doubling_suits_traveler(traveler, @painted, before, @ids, old @scale)
+  }
+
   proof doubling_keeps_contacts(before, @ids)
   proof doubling_cuts_nothing(before, @ids)
   prove every id in 0..@regions.size { area_of(@ids, id) == 4 * area_of(before, id) } by {
@@ -251,9 +264,8 @@ pub fn Canvas.try_adopt(edit self, cell: Cell, neighbor: Cell) -> Bool {
   surroundings = @ring(cell)
   if not keeps_layout(surroundings, current, proposed) { return false }
   if @forbidden_neighbor(cell, proposed, @forbidden) is not none { return false }
-  for traveler in @travelers {
-    if traveler.gains_way(@ids, cell, winner) { return false }
-    if traveler.may_lose_way(@painted, @ids, @scale, cell, winner) { return false }
+  if not @travelers.all(traveler => traveler.allows(@painted, @ids, @scale, cell, winner)) {
+    return false
   }
 
   spec before = @ids
@@ -263,6 +275,10 @@ pub fn Canvas.try_adopt(edit self, cell: Cell, neighbor: Cell) -> Bool {
   proof adopting_keeps_labels_apart(
     before, @ids, @regions, cell, neighbor, surroundings, @forbidden,
   )
+  prove every traveler in @travelers { traveler.is_suited_by(@painted, @ids, @scale) } by {
+    adopting_suits_traveler(traveler, @painted, before, @ids, @scale, cell)
+  }
+
   @regions[loser] = shrunk
   @regions[winner] = grown
   proof only_labels_matter(@ids, old @regions, @regions, @forbidden)

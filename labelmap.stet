@@ -22,6 +22,7 @@ import ./grid
 import ./places { never_gains, stays_in_place }
 import ./regions { area_of, ids_match_connections, max_cells }
 import ./travelers { Traveler }
+import ./ways { opens_no_way }
 
 pub type AreaRange = area.AreaRange
 pub type Cell = grid.Cell
@@ -157,6 +158,7 @@ pub fn enlarge<Label: Key + Copy + Owned>(
 
   claim if succeeds { result.keeps_corner_links() }
   claim if succeeds { result.holds_back_weightless(options, 2.power(doublings)) }
+  claim if succeeds { result.keeps_passages(options.passages, 2.power(doublings)) }
 
   check_size(i128(painted.width) * painted.height, doublings)
   options.check()

@@ -142,3 +142,17 @@ pub spec fn Enlarged.keeps_corner_links<Label: Key + Copy + Owned>(self) -> Bool
     }
   }
 }
+
+// No passage's traveler has a way that wasn't painted.
+pub spec fn Enlarged.keeps_passages<Label: Key + Copy + Owned>(
+  self,
+  passages: [Passage<Label>],
+  _scale: Int,
+) -> Bool {
+  opaque
+
+  every passage in passages {
+    usable = @regions.map(region => passage.labels.has(region.label))
+    opens_no_way(@painted_region_ids, @region_ids, usable)
+  }
+}

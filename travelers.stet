@@ -1,7 +1,9 @@
 // Decides whether a cell can change its region without changing where a traveler can go.
 
+import ./contacts { cells_make_contact, share_border }
 import ./grid { Cell, Grid }
 import ./regions { RegionId, max_cells }
+import ./ways { is_usable, opens_no_way }
 
 pub type Percent = Int where 1 <= it <= 100
 
@@ -11,17 +13,77 @@ pub type Scale = Int where 1 <= it <= max_cells
 // The square that uses a passage. `usable` says of each region whether its label is in the passage.
 pub data Traveler { usable: List<Bool>, width_percent: Percent }
 
-pub fn Traveler.can_use(self, id: RegionId) -> Bool { id < @usable.size and @usable[id] }
+fn Traveler.can_use(self, id: RegionId) -> Bool { id < @usable.size and @usable[id] }
 
-pub fn Traveler.can_stand(self, ids: Grid<RegionId>, cell: Cell) -> Bool {
+fn Traveler.can_stand(self, ids: Grid<RegionId>, cell: Cell) -> Bool {
   ids.has(cell) and @can_use(ids.at(cell))
 }
 
-// Whether giving the cell to `winner` would open a border between two of the traveler's regions.
-pub fn Traveler.gains_way(self, ids: Grid<RegionId>, cell: Cell, winner: RegionId) -> Bool {
+// The map `ids` has no way for the traveler that wasn't painted.
+pub spec fn Traveler.is_suited_by(
+  self,
+  painted: Grid<RegionId>,
+  ids: Grid<RegionId>,
+  _scale: Int,
+) -> Bool {
+  opaque
+
+  opens_no_way(painted, ids, @usable)
+}
+
+// Whether the cell can be given to `winner`.
+pub fn Traveler.allows(
+  self,
+  painted: Grid<RegionId>,
+  ids: Grid<RegionId>,
+  scale: Scale,
+  cell: Cell,
+  winner: RegionId,
+) -> Bool {
   require ids.has(cell)
+  claim if result { @can_accept(painted, ids, scale, cell, winner) }
+
+  not @gains_way(ids, cell, winner) and not @may_lose_way(painted, ids, scale, cell, winner)
+}
+
+// What `allows` finds out.
+pub spec fn Traveler.can_accept(
+  self,
+  _painted: Grid<RegionId>,
+  ids: Grid<RegionId>,
+  _scale: Int,
+  cell: Cell,
+  winner: RegionId,
+) -> Bool {
+  opaque
+
+  borders_neighbors(ids, @usable, cell, winner)
+}
+
+// If `winner` is usable, it already borders each usable region beside the cell.
+pub spec fn borders_neighbors(
+  ids: Grid<RegionId>,
+  usable: [Bool],
+  cell: Cell,
+  winner: RegionId,
+) -> Bool {
+  not is_usable(usable, winner) or every other: Cell {
+    if cell.is_next_to(other)
+        and ids.get(other) is some(id)
+        and id != winner
+        and is_usable(usable, id) {
+      share_border(ids, winner, id) and share_border(ids, id, winner)
+    }
+  }
+}
+
+// Whether giving the cell to `winner` would open a border between two of the traveler's regions.
+fn Traveler.gains_way(self, ids: Grid<RegionId>, cell: Cell, winner: RegionId) -> Bool {
+  require ids.has(cell)
+  claim result or borders_neighbors(ids, @usable, cell, winner)
 
   if not @can_use(winner) { return false }
+  prove every other: Cell { not cell.is_next_to(other) or cell.neighbors().has(other) }
   for neighbor in cell.neighbors() {
     other = ids.get(neighbor) else continue
     if other != winner and @can_use(other) and not border_near(ids, cell, winner, other) {
@@ -35,6 +97,9 @@ pub fn Traveler.gains_way(self, ids: Grid<RegionId>, cell: Cell, winner: RegionI
 // Whether two regions share an edge within the three by three cells around `center`.
 fn border_near(ids: Grid<RegionId>, center: Cell, first: RegionId, second: RegionId) -> Bool {
   require ids.has(center)
+  claim if result {
+    share_border(ids, first, second) and share_border(ids, second, first)
+  }
 
   for y in center.y - 1..=center.y + 1 {
     for x in center.x - 1..=center.x + 1 {
@@ -42,7 +107,10 @@ fn border_near(ids: Grid<RegionId>, center: Cell, first: RegionId, second: Regio
       if ids.get(cell) != first { continue }
       for other in cell.neighbors() {
         is_near = (other.x - center.x).abs() <= 1 and (other.y - center.y).abs() <= 1
-        if is_near and ids.get(other) == second { return true }
+        if is_near and ids.get(other) == second {
+          proof cells_make_contact(ids, cell, other)
+          return true
+        }
       }
     }
   }
@@ -51,7 +119,7 @@ fn border_near(ids: Grid<RegionId>, center: Cell, first: RegionId, second: Regio
 }
 
 // Whether giving the cell to `winner` could close one of the traveler's ways.
-pub fn Traveler.may_lose_way(
+fn Traveler.may_lose_way(
   self,
   painted: Grid<RegionId>,
   ids: Grid<RegionId>,

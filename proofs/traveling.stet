@@ -1,0 +1,72 @@
+// Why neither doubling nor adopting a cell changes where a traveler can go.
+
+part of canvas
+
+proof fn doubling_opens_no_border(before: Grid<RegionId>, after: Grid<RegionId>) {
+  require after.is_double_of(before)
+  claim every first: Int {
+    every second: Int {
+      if first != second and share_border(after, first, second) {
+        share_border(before, first, second)
+      }
+    }
+  }
+
+  prove every a: Cell {
+    every b: Cell {
+      if a.is_next_to(b)
+          and (after.has(a) or after.has(b))
+          and owner_of(after, a) != owner_of(after, b) {
+        share_border(before, owner_of(after, a), owner_of(after, b))
+      }
+    }
+  } by {
+    child_keeps_owner(before, after, halved(a), a)
+    child_keeps_owner(before, after, halved(b), b)
+    cells_make_contact(before, halved(a), halved(b))
+  }
+}
+
+proof fn doubling_suits_traveler(
+  traveler: Traveler,
+  painted: Grid<RegionId>,
+  before: Grid<RegionId>,
+  after: Grid<RegionId>,
+  scale: Scale,
+) {
+  require traveler.is_suited_by(painted, before, scale), after.is_double_of(before)
+  claim traveler.is_suited_by(painted, after, 2 * scale)
+
+  doubling_opens_no_border(before, after)
+}
+
+proof fn adopting_suits_traveler(
+  traveler: Traveler,
+  painted: Grid<RegionId>,
+  before: Grid<RegionId>,
+  after: Grid<RegionId>,
+  scale: Scale,
+  center: Cell,
+) {
+  require traveler.is_suited_by(painted, before, scale)
+  require differs_only_at(before, after, center), before.has(center)
+  require traveler.can_accept(painted, before, scale, center, after.at(center))
+  claim traveler.is_suited_by(painted, after, scale)
+
+  adopting_opens_no_way(before, after, traveler.usable, center)
+}
+
+proof fn adopting_opens_no_way(
+  before: Grid<RegionId>,
+  after: Grid<RegionId>,
+  usable: [Bool],
+  center: Cell,
+) {
+  require differs_only_at(before, after, center), before.has(center)
+  require borders_neighbors(before, usable, center, after.at(center))
+  claim opens_no_way(before, after, usable)
+
+  prove every cell: Cell {
+    cell == center or owner_of(after, cell) == owner_of(before, cell)
+  }
+}
