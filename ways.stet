@@ -1,7 +1,10 @@
-// What it means for a traveler to keep its ways, and to get no new ones. None of it is compiled.
+// What it means for a traveler to keep its ways and get no new ones, and lemmas about that. None of
+// it is compiled.
 
-import ./contacts { share_border }
-import ./grid { Grid }
+part proofs/moving, proofs/scaling, proofs/stepping
+
+import ./contacts { Side, is_on_side, share_border }
+import ./grid { Cell, Grid }
 import ./regions { RegionId }
 
 // `usable` says of each region whether the traveler can use it.
@@ -18,4 +21,139 @@ pub spec fn opens_no_way(before: Grid<RegionId>, after: Grid<RegionId>, usable: 
       }
     }
   }
+}
+
+// A map as one traveler sees it. Each painted cell has a block of `scale` by `scale` cells in
+// `ids`, and the traveler is a square of `side` by `side`.
+pub spec data Ground {
+  painted: Grid<RegionId>,
+  ids: Grid<RegionId>,
+  usable: List<Bool>,
+  scale: Int,
+  side: Int,
+}
+
+// Where the square's top left cell is.
+pub spec data Place { x: Int, y: Int }
+
+pub spec data Journey { steps: List<Place> }
+
+// The painted cells at the two ends of a way.
+pub spec data Way { home: Cell, next: Cell }
+
+// The way from a painted cell to a side of the map has only that cell.
+pub spec fn way_at(home: Cell) -> Way { Way { home, next: home } }
+
+// A place for each painted cell.
+pub spec data Stops { rows: List<List<Place>> }
+
+pub spec fn Stops.has(self, home: Cell) -> Bool {
+  0 <= home.y < @rows.size and 0 <= home.x < @rows[home.y].size
+}
+
+pub spec fn Stops.at(self, home: Cell) -> Place {
+  opaque
+
+  if @has(home) { @rows[home.y][home.x] } else { Place { x: -1, y: -1 } }
+}
+
+pub spec fn Ground.has_every_way(self) -> Bool {
+  opaque
+
+  any stops: Stops { @has_ways_between(stops) }
+}
+
+// Each usable painted cell has a stop that overlaps its block. From there the square can move to
+// the stop of each usable neighbor, and to each side of the map that the cell is on.
+pub spec fn Ground.has_ways_between(self, stops: Stops) -> Bool {
+  opaque
+
+  every home: Cell {
+    if @was_painted(home) { @has_ways_from(stops, home) }
+  }
+}
+
+pub spec fn Ground.has_ways_from(self, stops: Stops, home: Cell) -> Bool {
+  opaque
+
+  stops.has(home)
+    and @is_on_way(stops.at(home), way_at(home))
+    and (every next: Cell {
+      if @was_painted(next) and home.is_next_to(next) {
+        @can_move(stops.at(home), stops.at(next), Way { home, next })
+      }
+    })
+    and every side: Side {
+      if is_on_side(@painted, home, side) { @can_reach(stops.at(home), side, home) }
+    }
+}
+
+pub spec fn Ground.can_reach(self, from: Place, side: Side, home: Cell) -> Bool {
+  opaque
+
+  any to: Place { @is_against(to, side) and @can_move(from, to, way_at(home)) }
+}
+
+pub spec fn Ground.is_against(self, place: Place, side: Side) -> Bool {
+  match side {
+    :top => place.y == 0
+    :bottom => place.y + @side == @ids.height
+    :left => place.x == 0
+    :right => place.x + @side == @ids.width
+  }
+}
+
+// The square can move a cell at a time, without leaving the way.
+pub spec fn Ground.can_move(self, from: Place, to: Place, way: Way) -> Bool {
+  opaque
+
+  any journey: Journey { @leads(from, journey.steps, to, way) }
+}
+
+pub spec fn Ground.leads(self, from: Place, steps: [Place], to: Place, way: Way) -> Bool {
+  if not @is_on_way(from, way) { return false }
+  if steps.size == 0 { return from == to }
+  is_step(from, steps[0]) and @leads(steps[0], steps[1..], to, way)
+}
+
+pub spec fn is_step(from: Place, to: Place) -> Bool {
+  (from.x - to.x).abs() + (from.y - to.y).abs() == 1
+}
+
+// The square fits here, and overlaps the block of one of the way's cells. It's no wider than a
+// block, so it's within the blocks of those two and the cells around them.
+pub spec fn Ground.is_on_way(self, place: Place, way: Way) -> Bool {
+  opaque
+
+  @fits(place) and (@overlaps(place, way.home) or @overlaps(place, way.next))
+}
+
+pub spec fn Ground.overlaps(self, place: Place, home: Cell) -> Bool {
+  opaque
+
+  home.x * @scale - @side < place.x < home.x * @scale + @scale
+    and home.y * @scale - @side < place.y < home.y * @scale + @scale
+}
+
+// The square lies wholly on the map, and on usable regions.
+pub spec fn Ground.fits(self, place: Place) -> Bool {
+  opaque
+
+  0 <= place.x <= @ids.width - @side and 0 <= place.y <= @ids.height - @side and every cell: Cell {
+    if @covers(place, cell) { @is_open(cell) }
+  }
+}
+
+pub spec fn Ground.covers(self, place: Place, cell: Cell) -> Bool {
+  place.x <= cell.x < place.x + @side and place.y <= cell.y < place.y + @side
+}
+
+pub spec fn Ground.is_open(self, cell: Cell) -> Bool {
+  opaque
+
+  @ids.has(cell) and is_usable(@usable, @ids.at(cell))
+}
+
+pub spec fn Ground.was_painted(self, home: Cell) -> Bool {
+  @painted.has(home) and is_usable(@usable, @painted.at(home))
 }
