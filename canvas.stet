@@ -153,6 +153,10 @@ pub fn Canvas.new(
   claim succeeds == old has_no_forbidden_contact(ids, regions, forbidden)
   claim if fails contact { contact.is_in(old ids, old regions, old forbidden) }
 
+  prove every traveler in travelers { traveler.is_suited_by(ids, ids, 1) } by {
+    painting_suits_traveler(traveler, ids)
+  }
+
   unchecked = Canvas { ids, regions, forbidden: Set(), travelers, painted: ids, scale: 1 }
   unchecked.check_contacts(forbidden)
   Canvas { ..unchecked, forbidden }

@@ -22,7 +22,7 @@ import ./grid
 import ./places { never_gains, stays_in_place }
 import ./regions { area_of, ids_match_connections, max_cells }
 import ./travelers { Traveler }
-import ./ways { opens_no_way }
+import ./ways { Ground, opens_no_way }
 
 pub type AreaRange = area.AreaRange
 pub type Cell = grid.Cell
@@ -158,7 +158,11 @@ pub fn enlarge<Label: Key + Copy + Owned>(
 
   claim if succeeds { result.keeps_corner_links() }
   claim if succeeds { result.holds_back_weightless(options, 2.power(doublings)) }
-  claim if succeeds { result.keeps_passages(options.passages, 2.power(doublings)) }
+
+  // Each traveler fits through every way that was painted for it, and gets no other.
+  claim if succeeds {
+    every passage in options.passages { result.keeps_passage(passage, 2.power(doublings)) }
+  }
 
   check_size(i128(painted.width) * painted.height, doublings)
   options.check()
@@ -185,7 +189,8 @@ pub fn enlarge<Label: Key + Copy + Owned>(
   proof numbers_keep_labels_apart(fine_labels, canvas, label_ids, options.keep_apart)
   proof contacts.sides_are_kept(canvas.painted, canvas.ids)
   proof contacts.enclosures_are_kept(canvas.painted, canvas.ids)
-  Enlarged {
+  spec kept = canvas.travelers
+  map = Enlarged {
     labels: fine_labels,
     regions: List.filled_by(labels.size, id => Region {
       label: labels[id],
@@ -196,6 +201,9 @@ pub fn enlarge<Label: Key + Copy + Owned>(
     painted_region_ids: canvas.painted,
     region_ids: canvas.ids,
   }
+
+  proof travelers_keep_passages(map, labels, options.passages, kept, 2.power(doublings))
+  map
 }
 
 fn grow(edit canvas: Canvas, doublings: Int, style: Style, edit rng: random.Rng) {
@@ -274,6 +282,7 @@ fn Options.style(self, label_ids: Map<Label, LabelId>) -> Style {
 // `labels` has each region's label.
 fn Passage.traveler(self, labels: [Label]) -> Traveler {
   require 1 <= @width_percent <= 100
+  claim @has_traveler(result, labels)
 
   Traveler { usable: labels.map(label => @labels.has(label)), width_percent: @width_percent }
 }

@@ -143,16 +143,21 @@ pub spec fn Enlarged.keeps_corner_links<Label: Key + Copy + Owned>(self) -> Bool
   }
 }
 
-// No passage's traveler has a way that wasn't painted.
-pub spec fn Enlarged.keeps_passages<Label: Key + Copy + Owned>(
+// The passage's traveler has every way that was painted, and no other.
+pub spec fn Enlarged.keeps_passage<Label: Key + Copy + Owned>(
   self,
-  passages: [Passage<Label>],
-  _scale: Int,
+  passage: Passage<Label>,
+  scale: Int,
 ) -> Bool {
   opaque
 
-  every passage in passages {
-    usable = @regions.map(region => passage.labels.has(region.label))
-    opens_no_way(@painted_region_ids, @region_ids, usable)
+  ground = Ground {
+    painted: @painted_region_ids,
+    ids: @region_ids,
+    usable: @regions.map(region => passage.labels.has(region.label)),
+    scale,
+    side: (scale * passage.width_percent + 99) / 100,
   }
+
+  ground.has_every_way() and opens_no_way(ground.painted, ground.ids, ground.usable)
 }

@@ -3,7 +3,7 @@
 import ./contacts { cells_make_contact, share_border }
 import ./grid { Cell, Grid }
 import ./regions { RegionId, max_cells }
-import ./ways { is_usable, opens_no_way }
+import ./ways { Ground, is_direction, is_usable, opens_no_way, place_of }
 
 pub type Percent = Int where 1 <= it <= 100
 
@@ -19,16 +19,25 @@ fn Traveler.can_stand(self, ids: Grid<RegionId>, cell: Cell) -> Bool {
   ids.has(cell) and @can_use(ids.at(cell))
 }
 
-// The map `ids` has no way for the traveler that wasn't painted.
+// The map `ids` has every way that was painted for the traveler, and no other.
 pub spec fn Traveler.is_suited_by(
   self,
   painted: Grid<RegionId>,
   ids: Grid<RegionId>,
-  _scale: Int,
+  scale: Int,
 ) -> Bool {
   opaque
 
-  opens_no_way(painted, ids, @usable)
+  @ground(painted, ids, scale).has_every_way() and opens_no_way(painted, ids, @usable)
+}
+
+pub spec fn Traveler.ground(
+  self,
+  painted: Grid<RegionId>,
+  ids: Grid<RegionId>,
+  scale: Int,
+) -> Ground {
+  Ground { painted, ids, usable: @usable, scale, side: (scale * @width_percent + 99) / 100 }
 }
 
 // Whether the cell can be given to `winner`.
@@ -49,15 +58,16 @@ pub fn Traveler.allows(
 // What `allows` finds out.
 pub spec fn Traveler.can_accept(
   self,
-  _painted: Grid<RegionId>,
+  painted: Grid<RegionId>,
   ids: Grid<RegionId>,
-  _scale: Int,
+  scale: Int,
   cell: Cell,
   winner: RegionId,
 ) -> Bool {
   opaque
 
   borders_neighbors(ids, @usable, cell, winner)
+    and (is_usable(@usable, winner) or @ground(painted, ids, scale).can_spare(cell))
 }
 
 // If `winner` is usable, it already borders each usable region beside the cell.
@@ -128,6 +138,7 @@ fn Traveler.may_lose_way(
   winner: RegionId,
 ) -> Bool {
   require ids.has(cell)
+  claim result or is_usable(@usable, winner) or @ground(painted, ids, scale).can_spare(cell)
 
   if not @can_stand(ids, cell) or @can_use(winner) { return false }
 
@@ -159,12 +170,24 @@ fn Traveler.can_step_back(
   cell: Cell,
   obstacle: Cell,
 ) -> Bool {
+  spec ground = @ground(painted, ids, scale)
+
   require ids.has(cell), cell.is_next_to(obstacle)
+  require ids.has(obstacle), not @can_stand(ids, obstacle)
+  claim if result { ground.can_spare(cell) }
 
   side = @side(scale)
   back = Cell { x: cell.x - obstacle.x, y: cell.y - obstacle.y }
-  for along in [Cell { x: back.y, y: back.x }, Cell { x: -back.y, y: -back.x }] {
-    for distance in 0..=side {
+  sideways = [Cell { x: back.y, y: back.x }, Cell { x: -back.y, y: -back.x }]
+  prove side == ground.side and is_direction(back)
+  for turn, along in sideways {
+    invariant every done in 0..turn { ground.fronts_yield(cell, back, sideways[done]) }
+
+    for distance in 0..side + 1 {
+      invariant every done in 0..distance {
+        ground.can_yield(place_of(cell).ahead(along, done), back)
+      }
+
       front = moved(cell, along, distance)
       if not @can_stand(ids, front) or not @can_stand(ids, moved(front, back, side - 1)) { break }
       if not @can_stand(ids, moved(front, back, side)) { return false }
@@ -173,9 +196,15 @@ fn Traveler.can_step_back(
       home = home_of(front, scale)
       leaves_block = home != home_of(moved(front, back, 1), scale)
       if leaves_block and @can_stand(painted, home) { return false }
+      proof ways.block_is_found_by_division(ground, front)
+      proof ways.block_is_found_by_division(ground, moved(front, back, 1))
+      prove ground.can_yield(place_of(front), back)
     }
+
+    prove ground.fronts_yield(cell, back, along)
   }
 
+  prove ground.can_step_back(cell, back)
   true
 }
 
@@ -183,6 +212,8 @@ fn Traveler.can_step_back(
 fn Traveler.side(self, scale: Scale) -> Int { (scale * @width_percent).ceil_div(100) }
 
 fn moved(cell: Cell, step: Cell, count: Int) -> Cell {
+  claim if is_direction(step) { place_of(result) == place_of(cell).ahead(step, count) }
+
   Cell { x: cell.x + step.x * count, y: cell.y + step.y * count }
 }
 

@@ -65,6 +65,12 @@ pub spec fn Ground.can_step_back(self, cell: Cell, back: Cell) -> Bool {
     and @fronts_yield(cell, back, Cell { x: -back.y, y: -back.x })
 }
 
+pub spec fn Ground.can_spare(self, cell: Cell) -> Bool {
+  opaque
+
+  not @is_open(cell) or any back: Cell { @can_step_back(cell, back) }
+}
+
 // No other cell has stopped being usable.
 pub spec fn Ground.loses_at_most(self, after: Ground, lost: Cell) -> Bool {
   after.has_painting_of(self)
@@ -74,6 +80,30 @@ pub spec fn Ground.loses_at_most(self, after: Ground, lost: Cell) -> Bool {
     and @side > 0
     and @scale > 0
     and every cell: Cell { cell == lost or after.is_open(cell) or not @is_open(cell) }
+}
+
+pub proof fn sparing_keeps_ways(before: Ground, after: Ground, cell: Cell) {
+  require before.has_every_way(), before.loses_at_most(after, cell)
+  require after.is_open(cell) or before.can_spare(cell)
+  claim after.has_every_way()
+
+  if after.is_open(cell) or not before.is_open(cell) {
+    losing_nothing_keeps_ways(before, after, cell)
+  } else {
+    prove every back: Cell {
+      if before.can_step_back(cell, back) { after.has_every_way() }
+    } by {
+      stepping_back_keeps_ways(before, after, cell, back)
+    }
+  }
+}
+
+pub proof fn block_is_found_by_division(ground: Ground, cell: Cell) {
+  require ground.scale > 0, cell.x >= 0, cell.y >= 0
+  claim every home: Cell {
+    ground.is_in_block(place_of(cell), home)
+      == (home.x == cell.x / ground.scale and home.y == cell.y / ground.scale)
+  }
 }
 
 proof fn square_is_open(ground: Ground, place: Place, at: Place) {
@@ -264,7 +294,7 @@ proof fn stepping_keeps_step(
   }
 }
 
-pub proof fn stepping_back_keeps_ways(before: Ground, after: Ground, lost: Cell, back: Cell) {
+proof fn stepping_back_keeps_ways(before: Ground, after: Ground, lost: Cell, back: Cell) {
   require before.has_every_way(),
     before.loses_at_most(after, lost),
     before.can_step_back(lost, back)
@@ -314,7 +344,7 @@ pub proof fn stepping_back_keeps_ways(before: Ground, after: Ground, lost: Cell,
   ways_carry_over(before, after, shift)
 }
 
-pub proof fn losing_nothing_keeps_ways(before: Ground, after: Ground, cell: Cell) {
+proof fn losing_nothing_keeps_ways(before: Ground, after: Ground, cell: Cell) {
   require before.has_every_way(), before.loses_at_most(after, cell)
   require after.is_open(cell) or not before.is_open(cell)
   claim after.has_every_way()

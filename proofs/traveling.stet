@@ -2,6 +2,12 @@
 
 part of canvas
 
+proof fn painting_suits_traveler(traveler: Traveler, painted: Grid<RegionId>) {
+  claim traveler.is_suited_by(painted, painted, 1)
+
+  ways.painting_has_every_way(traveler.ground(painted, painted, 1))
+}
+
 proof fn doubling_opens_no_border(before: Grid<RegionId>, after: Grid<RegionId>) {
   require after.is_double_of(before)
   claim every first: Int {
@@ -38,6 +44,10 @@ proof fn doubling_suits_traveler(
   claim traveler.is_suited_by(painted, after, 2 * scale)
 
   doubling_opens_no_border(before, after)
+  ways.doubling_keeps_ways(
+    traveler.ground(painted, before, scale),
+    traveler.ground(painted, after, 2 * scale),
+  )
 }
 
 proof fn adopting_suits_traveler(
@@ -54,6 +64,11 @@ proof fn adopting_suits_traveler(
   claim traveler.is_suited_by(painted, after, scale)
 
   adopting_opens_no_way(before, after, traveler.usable, center)
+  ways.sparing_keeps_ways(
+    traveler.ground(painted, before, scale),
+    traveler.ground(painted, after, scale),
+    center,
+  )
 }
 
 proof fn adopting_opens_no_way(
