@@ -117,10 +117,7 @@ fn border_near(ids: Grid<RegionId>, center: Cell, first: RegionId, second: Regio
       if ids.get(cell) != first { continue }
       for other in cell.neighbors() {
         is_near = (other.x - center.x).abs() <= 1 and (other.y - center.y).abs() <= 1
-        if is_near and ids.get(other) == second {
-          proof cells_make_contact(ids, cell, other)
-          return true
-        }
+        if is_near and ids.get(other) == second { return true }
       }
     }
   }
@@ -197,14 +194,9 @@ fn Traveler.can_step_back(
       leaves_block = home != home_of(moved(front, back, 1), scale)
       if leaves_block and @can_stand(painted, home) { return false }
       proof ways.block_is_found_by_division(ground, front)
-      proof ways.block_is_found_by_division(ground, moved(front, back, 1))
-      prove ground.can_yield(place_of(front), back)
     }
-
-    prove ground.fronts_yield(cell, back, along)
   }
 
-  prove ground.can_step_back(cell, back)
   true
 }
 

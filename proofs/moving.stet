@@ -10,8 +10,6 @@ proof fn journey_moves(ground: Ground, from: Place, journey: Journey, to: Place,
 proof fn stay(ground: Ground, place: Place, way: Way) {
   require ground.is_on_way(place, way)
   claim ground.can_move(place, place, way)
-
-  journey_moves(ground, place, Journey { steps: [] }, place, way)
 }
 
 proof fn step(ground: Ground, from: Place, to: Place, way: Way) {
@@ -50,7 +48,6 @@ proof fn go_on(ground: Ground, a: Place, b: Place, c: Place, way: Way) {
     }
   } by {
     journeys_join(ground, a, first.steps, b, second.steps, c, way)
-    journey_moves(ground, a, Journey { steps: first.steps + second.steps }, c, way)
   }
 }
 
@@ -60,7 +57,7 @@ proof fn two_steps(ground: Ground, a: Place, b: Place, c: Place, way: Way) {
   claim ground.can_move(a, c, way)
 
   step(ground, a, b, way)
-  step(ground, b, c, way)
+  step(ground, b, c, way)  // The second step.
   go_on(ground, a, b, c, way)
 }
 
@@ -121,11 +118,8 @@ proof fn journey_carries_over(
   claim before.is_on_way(to, way)
 
   start = before.moved(from, shift)
-  if steps.size == 0 {
-    stay(after, start, way)
-  } else {
+  if steps.size > 0 {
     journey_carries_over(before, after, shift, steps[0], steps[1..], to, way)
-    prove before.is_on_way(steps[0], way)
     go_on(after, start, before.moved(steps[0], shift), before.moved(to, shift), way)
   }
 }
@@ -172,18 +166,6 @@ proof fn reach_carries_over(
     }
   } by {
     move_carries_over(before, after, shift, from, to, way_at(home))
-    go_on_to_side(after, start, before.moved(to, shift), side, home)
-  }
-}
-
-proof fn go_on_to_side(ground: Ground, from: Place, via: Place, side: Side, home: Cell) {
-  require ground.can_move(from, via, way_at(home)), ground.can_reach(via, side, home)
-  claim ground.can_reach(from, side, home)
-
-  prove every to: Place {
-    if ground.can_move(via, to, way_at(home)) { ground.can_move(from, to, way_at(home)) }
-  } by {
-    go_on(ground, from, via, to, way_at(home))
   }
 }
 
@@ -225,14 +207,11 @@ proof fn ways_carry_over(before: Ground, after: Ground, shift: Shift) {
     prove every home: Cell {
       if after.was_painted(home) { after.has_ways_from(moved, home) }
     } by {
-      prove before.has_ways_from(stops, home)
-        and steps_carry_over(before, after, shift, way_at(home))
       prove every next: Cell {
         if after.was_painted(next) and home.is_next_to(next) {
           after.can_move(moved.at(home), moved.at(next), Way { home, next })
         }
       } by {
-        prove before.has_ways_from(stops, next)
         move_carries_over(before, after, shift, stops.at(home), stops.at(next), Way { home, next })
       }
 
@@ -242,7 +221,5 @@ proof fn ways_carry_over(before: Ground, after: Ground, shift: Shift) {
         reach_carries_over(before, after, shift, stops.at(home), side, home)
       }
     }
-
-    prove after.has_ways_between(moved)
   }
 }

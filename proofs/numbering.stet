@@ -50,7 +50,6 @@ proof fn travelers_keep_passages<Label: Key + Copy + Owned>(
   }
 
   claim every at, passage in passages { map.keeps_passage(passage, scale) } by {
-    prove passage.has_traveler(travelers[at], labels)
     prove travelers[at].usable == map.regions.map(region => passage.labels.has(region.label))
   }
 }

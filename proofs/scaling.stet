@@ -23,16 +23,10 @@ pub proof fn painting_has_every_way(ground: Ground) {
   claim ground.has_every_way()
 
   stops = own_stops(ground.painted)
-  prove every home: Cell {
-    if ground.was_painted(home) {
-      ground.fits(stops.at(home)) and ground.overlaps(stops.at(home), home)
-    }
-  }
 
   prove every home: Cell {
     if ground.was_painted(home) { ground.has_ways_from(stops, home) }
   } by {
-    stay(ground, stops.at(home), way_at(home))
     prove every next: Cell {
       if ground.was_painted(next) and home.is_next_to(next) {
         ground.can_move(stops.at(home), stops.at(next), Way { home, next })
@@ -41,8 +35,6 @@ pub proof fn painting_has_every_way(ground: Ground) {
       step(ground, stops.at(home), stops.at(next), Way { home, next })
     }
   }
-
-  prove ground.has_ways_between(stops)
 }
 
 // The side is rounded up, so it may come out one short of double.
@@ -70,16 +62,11 @@ proof fn doubling_keeps_place(
 
   claim after.is_on_way(place, way)
 
-  prove before.fits(from) and before.fits(to)
   prove every cell: Cell {
     if after.covers(place, cell) { after.is_open(cell) }
   } by {
     prove before.covers(from, cell.parent()) or before.covers(to, cell.parent())
-    prove before.is_open(cell.parent())
   }
-
-  prove after.fits(place)
-  prove after.overlaps(place, way.home) or after.overlaps(place, way.next)
 }
 
 pub proof fn doubling_keeps_ways(before: Ground, after: Ground) {
@@ -134,9 +121,7 @@ proof fn doubling_keeps_sides(before: Ground, after: Ground, home: Cell) {
   } by {
     start = before.moved(place, :doubling)
     doubling_keeps_place(before, after, place, place, start, way_at(home))
-    if after.is_against(start, side) {
-      stay(after, start, way_at(home))
-    } else {
+    if not after.is_against(start, side) {
       end = start.plus(if side == :right { Cell { x: 1, y: 0 } } else { Cell { x: 0, y: 1 } })
       doubling_keeps_place(before, after, place, place, end, way_at(home))
       step(after, start, end, way_at(home))

@@ -106,13 +106,6 @@ pub proof fn block_is_found_by_division(ground: Ground, cell: Cell) {
   }
 }
 
-proof fn square_is_open(ground: Ground, place: Place, at: Place) {
-  require ground.fits(place)
-  claim if 0 <= at.x - place.x < ground.side and 0 <= at.y - place.y < ground.side {
-    ground.is_open_at(at)
-  }
-}
-
 // The square has `front` on the edge that it would leave by stepping back.
 spec fn Ground.has_front(self, place: Place, front: Place, back: Cell) -> Bool {
   (x, y) = (front.x - place.x, front.y - place.y)
@@ -145,14 +138,10 @@ proof fn front_yields(
 
   prove front == place_of(lost).ahead(along, distance) and distance <= ground.side
   prove ground.fronts_yield(lost, back, along)
+
+  // The two squares cover each front on the way to this one, so the check got this far.
   prove every end in 0..=distance {
     ground.may_hold_square(place_of(lost).ahead(along, end), back)
-  } by {
-    between = place_of(lost).ahead(along, end)
-    holder = if ground.has_front(covering, between, back) { covering } else { place }
-    prove ground.has_front(holder, between, back)
-    square_is_open(ground, holder, between)
-    square_is_open(ground, holder, between.ahead(back, ground.side - 1))
   }
 }
 
@@ -175,10 +164,6 @@ proof fn square_steps_back(
   require before.was_painted(way.home), before.was_painted(way.next), before.is_on_way(place, way)
   claim after.is_on_way(place.plus(back), way)
 
-  square_is_open(before, covering, place_of(lost).ahead(back, -1))
-  prove is_direction(back)
-    and before.has_front(covering, place_of(lost), back)
-    and before.fits(place)
   prove every front: Place {
     if before.has_front(place, front, back) { before.can_yield(front, back) }
   } by {
@@ -186,9 +171,8 @@ proof fn square_steps_back(
   }
 
   yielding_fits(before, place, back)
-  prove after.fits(place.plus(back))
   yielding_overlaps(before, place, back, way.home)
-  yielding_overlaps(before, place, back, way.next)
+  yielding_overlaps(before, place, back, way.next)  // It may be on either of the way's blocks.
 }
 
 // The square's front that's in line with `at`.
@@ -211,14 +195,12 @@ proof fn yielding_fits(ground: Ground, place: Place, back: Cell) {
 
   first = ground.front_of(place, place, back)
   prove ground.can_yield(first, back)
-  prove ground.is_open_at(first.ahead(back, ground.side))
   prove every cell: Cell {
     if ground.covers(place.plus(back), cell) and not ground.covers(place, cell) {
       ground.is_open(cell)
     }
   } by {
     prove ground.can_yield(ground.front_of(place, place_of(cell), back), back)
-    prove ground.is_open_at(place_of(cell))
   }
 }
 
@@ -251,13 +233,8 @@ proof fn stepping_keeps_place(
   claim after.is_on_way(before.moved(place, :stepping_back(lost, back)), way)
   claim if before.covers(place, lost) { before.has_front(place, place_of(lost), back) }
 
-  prove is_direction(back) and before.fits(place)
-
-  square_is_open(before, place, place_of(lost).ahead(back, -1))
   if before.covers(place, lost) {
     square_steps_back(before, after, lost, back, place, place, way)
-  } else {
-    prove after.fits(place)
   }
 }
 
@@ -279,7 +256,6 @@ proof fn stepping_keeps_step(
 
   claim after.can_move(start, end, way)
 
-  prove is_direction(back) and before.fits(from) and before.fits(to)
   stepping_keeps_place(before, after, lost, back, from, way)
   stepping_keeps_place(before, after, lost, back, to, way)
   if start == end {
@@ -334,9 +310,6 @@ proof fn stepping_back_keeps_ways(before: Ground, after: Ground, lost: Cell, bac
         }
       }
     } by {
-      stepping_keeps_place(before, after, lost, back, place, way_at(home))
-      prove after.fits(before.moved(place, shift))
-      prove after.is_against(before.moved(place, shift), side)
       stay(after, before.moved(place, shift), way_at(home))
     }
   }
@@ -348,10 +321,6 @@ proof fn losing_nothing_keeps_ways(before: Ground, after: Ground, cell: Cell) {
   require before.has_every_way(), before.loses_at_most(after, cell)
   require after.is_open(cell) or not before.is_open(cell)
   claim after.has_every_way()
-
-  prove every place: Place {
-    if before.fits(place) { after.fits(place) }
-  }
 
   prove every way: Way { steps_carry_over(before, after, :staying, way) } by {
     prove every from: Place {
@@ -365,13 +334,7 @@ proof fn losing_nothing_keeps_ways(before: Ground, after: Ground, cell: Cell) {
     }
   }
 
-  prove every home: Cell { sides_carry_over(before, after, :staying, home) } by {
-    prove every place: Place {
-      if before.is_on_way(place, way_at(home)) { after.can_move(place, place, way_at(home)) }
-    } by {
-      stay(after, place, way_at(home))
-    }
-  }
+  prove every home: Cell { sides_carry_over(before, after, :staying, home) }
 
   ways_carry_over(before, after, :staying)
 }

@@ -29,7 +29,6 @@ proof fn doubling_opens_no_border(before: Grid<RegionId>, after: Grid<RegionId>)
   } by {
     child_keeps_owner(before, after, halved(a), a)
     child_keeps_owner(before, after, halved(b), b)
-    cells_make_contact(before, halved(a), halved(b))
   }
 }
 
@@ -63,25 +62,9 @@ proof fn adopting_suits_traveler(
   require traveler.can_accept(painted, before, scale, center, after.at(center))
   claim traveler.is_suited_by(painted, after, scale)
 
-  adopting_opens_no_way(before, after, traveler.usable, center)
   ways.sparing_keeps_ways(
     traveler.ground(painted, before, scale),
     traveler.ground(painted, after, scale),
     center,
   )
-}
-
-proof fn adopting_opens_no_way(
-  before: Grid<RegionId>,
-  after: Grid<RegionId>,
-  usable: [Bool],
-  center: Cell,
-) {
-  require differs_only_at(before, after, center), before.has(center)
-  require borders_neighbors(before, usable, center, after.at(center))
-  claim opens_no_way(before, after, usable)
-
-  prove every cell: Cell {
-    cell == center or owner_of(after, cell) == owner_of(before, cell)
-  }
 }
