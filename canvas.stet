@@ -20,8 +20,8 @@ import ./ring {
   Ring, arc_has_one_owner, are_at, are_owners_of, border_around, is_beside, is_connected_around,
   is_safe_change, keeps_layout, loser_keeps_border, meet_around, winner_already_meets,
 }
-import ./travelers { Scale, Traveler, borders_neighbors }
-import ./ways { opens_no_way }
+import ./travelers { Scale, Traveler }
+import ./ways
 
 // The caller's labels are numbered from 0.
 pub type LabelId = Size

@@ -1,6 +1,6 @@
 // Decides whether a cell can change its region without changing where a traveler can go.
 
-import ./contacts { cells_make_contact, share_border }
+import ./contacts { share_border }
 import ./grid { Cell, Grid }
 import ./regions { RegionId, max_cells }
 import ./ways { Ground, is_direction, is_usable, opens_no_way, place_of }
@@ -71,7 +71,7 @@ pub spec fn Traveler.can_accept(
 }
 
 // If `winner` is usable, it already borders each usable region beside the cell.
-pub spec fn borders_neighbors(
+spec fn borders_neighbors(
   ids: Grid<RegionId>,
   usable: [Bool],
   cell: Cell,
