@@ -252,7 +252,8 @@ pub fn Canvas.double(edit self) {
 }
 
 // Moves a cell into its neighbor's region, unless that would break a rule. Returns whether it did.
-pub fn Canvas.try_adopt(edit self, cell: Cell, neighbor: Cell) -> Bool {
+// It's too long to be inlined unasked, and calls would cost 3% of a run.
+pub inline fn Canvas.try_adopt(edit self, cell: Cell, neighbor: Cell) -> Bool {
   require @ids.has(cell), @ids.has(neighbor), cell.is_next_to(neighbor)
   claim @has_rules_of(old self, 1)
   claim @has_contacts_of(old self)
