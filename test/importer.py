@@ -9,14 +9,15 @@ import tempfile
 from pathlib import Path
 
 PROGRAM = """\
-import local/labelmap { Grid }
+import local/labelmap { Grid, Options, Passage }
 import random
 
 type Terrain = water | land
 
 fn main() {
   var rng = random.new(7)
-  map = labelmap.enlarge(Grid<Terrain>.of_rows([[:water, :land, :water]]), 2, edit rng)
+  options = Options<Terrain> { passages: [Passage { labels: [:land], width_percent: 50 }] }
+  map = labelmap.enlarge(Grid<Terrain>.of_rows([[:water, :land, :water]]), 2, edit rng, options)
   Console.print("{map.labels.width} by {map.labels.height}, {map.regions.size} regions")
 }
 """
