@@ -5,14 +5,15 @@ the same islands, lakes and narrow connections.
 
 It doubles the grid several times. After each doubling, cells along the borders may adopt a
 neighbor's label, according to your weights and random numbers. A change is refused if it would cut
-or join anything, bring forbidden labels together, or take a region's area out of its range.
+or join anything, bring forbidden labels together, take a region's area out of its range, or make a
+passage too narrow.
 
 ## Using it
 
 Add it with `stet add PATH_TO_THIS_FOLDER local/labelmap`.
 
 ```stet
-import local/labelmap { AreaRange, Cell, Options }
+import local/labelmap { AreaRange, Cell, Options, Passage }
 import random
 
 const painting = """
@@ -28,6 +29,7 @@ fn main() {
     weights: Map.of_pairs([('T', 1.5)]),
     keep_apart: [('~', '^')],
     area: AreaRange { min_percent: 80, max_percent: 120 },
+    passages: [Passage { labels: ['.', 'T'], width_percent: 25 }],  // Room for a cart.
   }
 
   var rng = random.new(7)
@@ -50,6 +52,7 @@ across edges, so paint a river or a bridge with cells that share edges, and not 
 | `roughness` | 0.5 | From 0 for rounded borders to 1 for ragged ones. |
 | `area` | 75% to 125% | How far each region may shrink or grow from its painted share of the map. |
 | `area_by_label` | none | A different range for the regions of some labels. |
+| `passages` | none | Labels that a traveler can use, and how wide their ways have to stay. See below. |
 
 A border only moves if one side may shrink and the other may grow, so leave room on both sides of
 100%. A weight of 0 leaves small regions squarish, and a weight of 0.25 looks more natural.
@@ -61,20 +64,51 @@ A border only moves if one side may shrink and the other may grow, so leave room
 | `painted_region_ids` | The same for each painted cell. |
 | `regions` | Each region's label, its first painted cell, and its area before and after. |
 
-`enlarge` fails with an `EnlargeError` if an argument is out of range, if labels that are to be kept
-apart already share an edge, or if the result would have 2^32 cells or more, since ids have 32 bits.
-It doesn't check that the result fits in memory, so limit any `doublings` that come from outside.
-With the same seed, fewer doublings give an earlier stage of the same map.
+`enlarge` fails with an `EnlargeError` if an argument is out of range, if a passage has no labels,
+if labels that are to be kept apart already share an edge, or if the result would have 2^32 cells or
+more, since ids have 32 bits. It doesn't check that the result fits in memory, so limit any
+`doublings` that come from outside. With the same seed, fewer doublings give an earlier stage of the
+same map.
+
+## Passages
+
+Without a passage, a bridge may thin to a single fine cell. A `Passage` has the `labels` that one
+kind of traveler can use, and a `width_percent` from 1 to 100. The fine cells that a painted cell
+grows into are its *block*. The traveler is a square whose side is that percentage of a block's,
+rounded up, so 25% at 5 doublings is 8 by 8. It moves a cell at a time, up, down, left or right, and
+always lies wholly on the map and on those labels, in any mix.
+
+- **Every painted way stays open.** Each painted cell of those labels has a *stop*, a place for the
+  square that overlaps its block. From there it can move to the stop of each such cell that shares
+  an edge, and to each side of the map that the cell is on, without leaving the blocks around them.
+  So two parallel bridges both stay open. Stops aren't returned, and small nooks may be narrower.
+- **No new way opens.** Two regions whose labels are in one passage never come to share an edge
+  unless they did in the painting. So a lake doesn't open to the sea if a passage has both.
+
+A label may be in several passages, as a ford is for carts and boats, and all of them hold. Repeated
+labels, those that the painting lacks, and the order of labels or passages have no effect.
+
+Open coasts stay natural at any width, and so do the borders between a passage's own labels. What
+changes is the look of things that are painted one cell wide:
+
+| Width | What to expect |
+|-|-|
+| Up to 25% | A bridge winds between ragged shores. |
+| Up to 50% | It bends more gently. |
+| Above 50% | It's nearly straight, and an island of one cell is squarish. |
+| 100% | Its shores can hardly move inward, so they look ruled where the other side is heavier, or is a narrow way at 100% too. |
 
 ## The demo
 
     stet build demo/main.stet -o tmp/demo
     tmp/demo
     tmp/demo demo/island.txt --doublings 5 --seed 3 --svg > tmp/island.svg
+    tmp/demo --doublings 5 --passage 25 --svg > tmp/passable.svg
 
 Its 16 by 10 island grows to 4,096 by 2,560 cells in about 0.2 s, with about 10 bytes of memory for
 each cell. Borders cost the most, so a painting of pure noise takes some 40 times as long, and
-4 times the memory, for a result of the same size.
+4 times the memory, for a result of the same size. With a passage of 25% for its dry labels, the
+island takes only a little longer.
 
 ## What's proved
 
@@ -82,9 +116,9 @@ These hold for every call of `enlarge`, whatever the painting, the options, the 
 and the random numbers. Its claims in labelmap.stet have their exact wording.
 
 - A call always ends, and never panics. Running out of memory isn't covered.
-- It's refused exactly if an argument is out of range, a label is kept apart from itself, labels
-  that are kept apart already share an edge, or the result would have 2^32 cells or more. The error
-  names a fault that the call really has, and no random numbers were drawn.
+- It's refused exactly if an argument is out of range, a passage has no labels, a label is kept
+  apart from itself, labels that are kept apart already share an edge, or the result would have 2^32
+  cells or more. The error names a fault that the call really has, and no random numbers were drawn.
 
 And for every map that it returns:
 
@@ -102,11 +136,15 @@ And for every map that it returns:
 - Labels that are kept apart never share an edge.
 - The reported areas are the true counts of cells, and each region's is within its range.
 - A label of weight 0 has no cell outside the squares where it was painted.
+- For each passage, every painted way is open. Each painted cell of its labels has one stop, from
+  which the traveler can reach its neighbors' stops and its sides of the map. All the way, the
+  square overlaps the block that it's leaving or the one that it's going to.
+- Two regions of one passage share an edge only if they did in the painting.
 
 The proofs are checked here for labels that are Chars or Ints. Your own release proves some of them
 again for your type of label, which can take half a minute the first time.
 
-`stet add` counts 8 unproved guards, since it doesn't use the claims. They're still checked at run
+`stet add` counts 13 unproved guards, since it doesn't use the claims. They're still checked at run
 time, but none can fail in a call of `enlarge`, `parse`, `to_text` or `Grid.of_rows`. That proof
 doesn't cover your own calls of a Grid's or a Cell's methods: `at` panics for a cell off the grid.
 
@@ -114,6 +152,8 @@ doesn't cover your own calls of a Grid's or a Cell's methods: `at` panics for a 
 
 - That borders do move, and what roughness and weights do to them. A map that was only scaled up
   would meet every claim. The tests of outlines use ranges that are at least as wide as the default.
+- How passages look, and that their order, repeated labels and absent labels have no effect.
+- That a seed's map without passages hasn't changed, for three runs of the demo.
 - The options' defaults, and that a call advances the generator.
 - That a seed repeats its map, that fewer doublings give an earlier stage, and that a label of
   weight 0 doesn't win back at one stage what it lost at another.
@@ -125,4 +165,5 @@ doesn't cover your own calls of a Grid's or a Cell's methods: `at` panics for a 
 - That a program with its own type of label can import the package and be released.
 
 Generated paintings are up to 6 by 6. The layout and the stages are also tried on ten fixed ones,
-which are up to 200 cells long or are doubled up to six times.
+which are up to 200 cells long or are doubled up to six times. Passages are also checked by a slow
+search for their stops, on generated paintings and on sixteen larger maps.

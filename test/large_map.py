@@ -6,7 +6,7 @@ import zlib
 from collections import Counter
 from pathlib import Path
 
-# For each roughness, the CRC-32 of the map that the demo's seed has always given.
+# For each roughness, the CRC-32 of the map that the demo's seed gave before there were passages.
 CHECKSUMS = {"0": 0x31E85050, "0.5": 0x42E8359C, "1": 0x9DB372C1}
 
 
