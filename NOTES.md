@@ -1,7 +1,11 @@
 # Notes
 
 ## Open questions
-None.
+- Should trimming remove a spike even if that breaks another rule? The ticket only excepts a weight
+  of 0, but a spike can be an island's last cell, lie between two lakes, take an area out of its
+  range or be a traveler's only stop. For now those rules win, and the spike stays.
+- The same goes for a spike that's the last of its region in its painted cell, or that meets another
+  region of its label at a corner. Both are promised of every map, so for now these stay too.
 
 ## Rules that always hold
 1. No island, lake or narrow connection is cut, joined to another or lost: each label has the same
@@ -15,6 +19,8 @@ None.
 7. Wherever I painted a way, my traveler fits through it on the enlarged map.
 8. My traveler gets no way between two regions that I didn't paint.
 9. Every rule that holds without passages holds with them.
+10. Trimming changes a cell only when it's a spike, and only to the label that makes it one.
+11. Trimming doesn't change which random numbers are drawn.
 
 ## Other rules
 - Only edges connect, so a river that's painted as a diagonal line is a chain of ponds. Each label's
@@ -41,6 +47,13 @@ None.
 - Every passage holds, at any weights, roughness and doublings, even where several share a label.
 - A passage is refused only if its width is outside 1 to 100, or it has no labels. Repeated labels,
   those that the painting lacks, and the order of labels or passages have no effect.
+- A spike is a fine cell with one and the same other label across at least three of its edges.
+  There's no label beyond a side of the map.
+- Trimming is off by default. It happens once, after the last doubling, to the map that the call
+  gives without it, and never causes a refusal. It goes on, in a fixed order, until each spike that's
+  left would give a cell to a label of weight 0 or break another rule here.
+- Other weights, roughness and each doubling's share of a range play no part in trimming.
+- With no doublings nothing is trimmed, since each painted cell keeps its one fine cell.
 - A call that fails draws no random numbers.
 - Callers limit the result's size themselves. Only one of 2^32 cells or more is refused.
 - Each code point of a text is a cell, so a CR with no LF after it is a label, and an emoji of two
