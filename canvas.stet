@@ -1,5 +1,5 @@
-// The map while it's being enlarged. It can only be changed by `double` and `try_adopt`, which keep
-// the package's rules whatever is asked of them.
+// The map while it's being enlarged. It can only be changed by `double`, `try_adopt` and
+// `try_trim`, which keep the package's rules whatever is asked of them.
 
 must only panic explicitly
 
@@ -20,7 +20,8 @@ import ./ring {
   Ring, arc_has_one_owner, are_at, are_owners_of, border_around, is_beside, is_connected_around,
   is_safe_change, keeps_layout, loser_keeps_border, meet_around, winner_already_meets,
 }
-import ./travelers { Scale, Traveler }
+import ./spikes { Spike }
+import ./travelers { Scale, Traveler, home_of }
 import ./ways
 
 // The caller's labels are numbered from 0.
@@ -287,6 +288,49 @@ pub inline fn Canvas.try_adopt(edit self, cell: Cell, neighbor: Cell) -> Bool {
   @regions[loser] = shrunk
   @regions[winner] = grown
   proof only_labels_matter(@ids, old @regions, @regions, @forbidden)
+  true
+}
+
+// Gives a spike to the region around it, unless that would break a rule. Returns whether it did.
+// `try_adopt` is too cautious for this. A spike only borders that region, which already meets all
+// that the spike does, so no border can open or close.
+pub fn Canvas.try_trim(edit self, spike: Spike) -> Bool {
+  Spike { cell, winner, .. } = spike
+  loser = @ids.at(cell)
+  shrunk = @regions[loser].grown_by(-1) else return false
+  grown = @regions[winner].grown_by(1) else return false
+  if @is_corner_link(cell) or @is_last_in_block(spike) { return false }
+  if not @travelers.all(traveler => traveler.allows(@painted, @ids, @scale, cell, winner)) {
+    return false
+  }
+
+  @ids.set(cell, winner)
+  @regions[loser] = shrunk
+  @regions[winner] = grown
+  true
+}
+
+// Whether the cell meets another region of its own label.
+fn Canvas.is_corner_link(self, cell: Cell) -> Bool {
+  require @ids.has(cell)
+
+  [(-1, -1), (1, -1), (1, 1), (-1, 1)].any(((right, down)) => {
+    corner = Cell { x: cell.x + right, y: cell.y + down }
+    @label_at(corner) == @label_at(cell) and @ids.get(corner) != @ids.at(cell)
+  })
+}
+
+// Whether the spike is all that a painted cell has left of its own region.
+fn Canvas.is_last_in_block(self, spike: Spike) -> Bool {
+  (home, id) = (home_of(spike.cell, @scale), @ids.at(spike.cell))
+  if @painted.get(home) != id or home_of(spike.stem, @scale) == home { return false }
+  for y in home.y * @scale..home.y * @scale + @scale {
+    for x in home.x * @scale..home.x * @scale + @scale {
+      other = Cell { x, y }
+      if other != spike.cell and @ids.get(other) == id { return false }
+    }
+  }
+
   true
 }
 

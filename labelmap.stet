@@ -22,6 +22,7 @@ import ./grid
 import ./places { never_gains, stays_in_place }
 import ./regions { area_of, ids_match_connections, max_cells }
 import ./travelers { Traveler }
+import ./trimming
 import ./ways { Ground, opens_no_way }
 
 pub type AreaRange = area.AreaRange
@@ -44,6 +45,9 @@ pub data Options<Label: Key + Copy + Owned> {
   area_by_label: Map<Label, AreaRange> = Map(),
   // The ways that have to stay wide enough to travel. Their order doesn't matter.
   passages: List<Passage<Label>> = [],
+  // After the last doubling, each cell with one other label across three or four of its edges takes
+  // that label, until none is left. One stays only if trimming it would break another rule.
+  trim_spikes: Bool = false,
 }
 
 // The ground that one kind of traveler can use. The traveler is a square, which fits through every
@@ -116,7 +120,7 @@ pub fn to_text(labels: Grid<Char>) -> Text {
 }
 
 // Doubles a map's width and height `doublings` times, and reshapes its borders each time. From the
-// same random numbers, fewer doublings give an earlier stage of the same map.
+// same random numbers, fewer doublings give an earlier stage of the same map, before any trimming.
 pub fn enlarge<Label: Key + Copy + Owned>(
   painted: Grid<Label>,
   doublings: Int,
@@ -183,7 +187,9 @@ pub fn enlarge<Label: Key + Copy + Owned>(
   }
 
   proof numbers_keep_labels_apart(painted, canvas, label_ids, options.keep_apart)
-  grow(edit canvas, doublings, options.style(label_ids), edit rng)
+  style = options.style(label_ids)
+  grow(edit canvas, doublings, style, edit rng)
+  if options.trim_spikes { trimming.trim(edit canvas, style) }
 
   fine_labels = canvas.labeled(labels)
   proof numbers_keep_labels_apart(fine_labels, canvas, label_ids, options.keep_apart)

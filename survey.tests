@@ -85,6 +85,21 @@ pub fn blocky_regions(ids: [List<u32>], side: Int) -> Set<u32> {
   all.difference(detailed)
 }
 
+// Each cell (x, y) that has one other label across at least three of its edges, with that label.
+pub fn spikes<T: Key + Plain>(rows: [List<T>]) -> Map<(Int, Int), T> {
+  var found = Map<(Int, Int), T>()
+  for y, row in rows {
+    for x, label in row {
+      across = edge_steps.filter_map(((dx, dy)) => rows.get(y + dy)?.get(x + dx))
+      for other in across {
+        if other != label and across.count(each => each == other) >= 3 { found[(x, y)] = other }
+      }
+    }
+  }
+
+  found
+}
+
 // A map's labels, and its region ids.
 pub data Picture { labels: List<List<Int>>, ids: List<List<u32>> }
 
@@ -144,3 +159,6 @@ test "the measurements tell edges from corners" {
 
 expect crossings([[0, 1, 4], [2, 3, 1]]) == Set.of([(0, 3), (3, 0), (1, 2), (2, 1)])
 expect blocky_regions([[0, 0, 1, 1, 2, 2], [0, 0, 1, 2, 2, 2]], 2) == Set.of([0])
+
+expect spikes([[0, 1, 0], [1, 0, 1], [2, 1, 0]])
+  == Map.of_pairs([((1, 0), 0), ((1, 1), 1), ((2, 1), 0)])

@@ -210,4 +210,4 @@ fn moved(cell: Cell, step: Cell, count: Int) -> Cell {
 }
 
 // The painted cell whose block a fine cell is in.
-fn home_of(cell: Cell, scale: Scale) -> Cell { Cell { x: cell.x / scale, y: cell.y / scale } }
+pub fn home_of(cell: Cell, scale: Scale) -> Cell { Cell { x: cell.x / scale, y: cell.y / scale } }

@@ -157,7 +157,7 @@ test "a second call with the same generator gives another map" {
 
 test "the default options are the ones in README.md" {
   area = AreaRange { min_percent: 75, max_percent: 125 }
-  expect Options<Char> {} == Options { roughness: 0.5, area }
+  expect Options<Char> {} == Options { roughness: 0.5, area, trim_spikes: false }
 }
 
 test "fewer doublings give an earlier stage of the same map" {

@@ -1,0 +1,100 @@
+// These tests see trimming as a user does.
+
+import labelmap { AreaRange, Cell, Enlarged, Options }
+import random
+
+import ../survey
+
+const roomy = Options<Char> { area: AreaRange { min_percent: 10, max_percent: 400 } }
+const rough = Options { ..roomy, roughness: 1.0 }
+
+// What one call gives with the option off and on.
+data Maps { off: Enlarged<Char>, on: Enlarged<Char> }
+
+// Also checks that both calls leave the generator the same.
+fn Maps.new(rows: Str, doublings: Int, options: Options<Char>, seed: Int) -> Maps {
+  painted = labelmap.parse(rows.replace("/", "\n"))
+  var off_rng = random.new(seed), on_rng = random.new(seed)
+  off = labelmap.enlarge(painted, doublings, edit off_rng, options)
+  on = labelmap.enlarge(painted, doublings, edit on_rng, Options { ..options, trim_spikes: true })
+  expect on_rng.next() == off_rng.next()
+  Maps { off, on }
+}
+
+// The cells whose labels differ, in reading order.
+fn Maps.changes(self) -> List<(Int, Int)> {
+  var cells = List<(Int, Int)>()
+  for y, row in @on.labels.rows {
+    for x, label in row {
+      if label != @off.labels.rows[y][x] { cells.push((x, y)) }
+    }
+  }
+
+  cells
+}
+
+fn spikes(map: Enlarged<Char>) -> List<(Int, Int)> { survey.spikes(map.labels.rows).keys() }
+
+fn areas(map: Enlarged<Char>) -> List<Int> { map.regions.map(region => region.area) }
+
+test "a spike takes the label around it, and there's no label beyond a side" {
+  Maps { off, on } = Maps("~~../~~..", 2, rough, 0)
+  expect spikes(off) == [(8, 4), (7, 5)]
+  expect areas(off) == [61, 67] and areas(on) == [61, 67]
+  expect labelmap.to_text(off.labels) == """
+    ~~~~~~..........
+    ~~~~~~..........
+    ~~~~~~~~........
+    ~~~~~~~~........
+    ~~~~~~~~~.......
+    ~~~~~~~.........
+    ~~~~~~~~........
+    ~~~~~~~~~.......
+    """
+  expect labelmap.to_text(on.labels) == """
+    ~~~~~~..........
+    ~~~~~~..........
+    ~~~~~~~~........
+    ~~~~~~~~........
+    ~~~~~~~~........
+    ~~~~~~~~........
+    ~~~~~~~~........
+    ~~~~~~~~~.......
+    """
+}
+
+test "the region ids and the areas describe the trimmed map" {
+  maps = Maps("~~../~~..", 2, rough, 1)
+  expect maps.changes() == [(7, 2), (8, 5)]
+  for (x, y) in maps.changes() {
+    expect maps.on.labels.at(Cell { x, y }) == '~' and maps.on.region_ids.at(Cell { x, y }) == 0
+  }
+
+  expect areas(maps.off) == [68, 60] and areas(maps.on) == [70, 58]
+}
+
+test "a map with no spike is left as it is" {
+  Maps { off, on } = Maps("~~../~~..", 2, rough, 3)
+  expect spikes(off).is_empty() and on == off
+}
+
+test "cells that become spikes are trimmed too" {
+  maps = Maps("~~../~~../~~..", 4, rough, each(0..40))
+  at_first = spikes(maps.off)
+  expect 22 <= at_first.size <= 67
+  expect spikes(maps.on).is_empty()
+  expect maps.changes().any(cell => not at_first.has(cell))
+}
+
+test "the borders of three labels are all trimmed" {
+  Maps { off, on } = Maps("~~..TT/~~..TT/~~..TT", 4, roomy, each(0..40))
+  expect 8 <= spikes(off).size <= 22
+  expect spikes(on).is_empty()
+}
+
+test "a label of weight 0 loses its spikes, and gains none" {
+  weights = Map.of_pairs([('.', 0.0)])
+  maps = Maps("~~../~~../~~..", 4, Options { ..rough, weights }, each(0..40))
+  expect spikes(maps.on).all(((x, y)) => maps.on.labels.rows[y][x] == '~')
+  expect maps.changes().all(((x, y)) => maps.off.labels.rows[y][x] == '.')
+}
