@@ -5,6 +5,7 @@ import random
 
 import ../survey { Picture }
 import ./squares { Square, Window }
+import ./trials { Trial }
 
 const bridge = "..~~~~~~../........../..~~~~~~.."
 const mainland = "~~....~~/".repeat(8)
@@ -20,39 +21,7 @@ fn enlarge_text(rows: Str, doublings: Int, options: Options<Char>, seed: Int) ->
   labelmap.enlarge(painting(rows), doublings, edit rng, options)
 }
 
-data Trial { painted: Grid<Int>, doublings: Int, options: Options<Int>, seed: u64 }
-
-// Up to three passages, which often share labels. Wide ranges let the weights push hard.
-fn Trial.new(seed: u64) -> Trial {
-  var rng = random.new(seed)
-  passages = List.filled_by(rng.between(1, 3), _ => Passage {
-    labels: List.filled_by(rng.between(1, 4), _ => Int(rng.below(5))),
-    width_percent: if rng.chance(0.5) { 25 * rng.between(1, 4) } else { rng.between(1, 100) },
-  })
-
-  var weights = Map<Int, F64>()
-  for label in 0..5 { weights[label] = [0.0, 0.25, 1.0, 1.0, 4.0][rng.below(5)] }
-  area = AreaRange { min_percent: rng.between(0, 90), max_percent: rng.between(110, 400) }
-  Trial {
-    painted: Grid.of_rows(survey.random_map(edit rng)),
-    doublings: rng.between(0, 4),
-    options: Options { weights, area, passages, roughness: rng.float() },
-    seed: rng.next(),
-  }
-}
-
-fn Trial.run(self) -> Enlarged<Int> {
-  var rng = random.new(@seed)
-  labelmap.enlarge(@painted, @doublings, edit rng, @options)
-}
-
-fn Trial.expect_every_way(self) {
-  rows = @run().labels.rows
-  for Passage { labels, width_percent } in @options.passages {
-    side = ((width_percent << @doublings) + 99) / 100
-    expect squares.has_every_way(@painted.rows, rows, labels, side)
-  }
-}
+fn Trial.expect_every_way(self) { expect @has_every_way(@run().labels.rows) }
 
 // The maps of the seeds from 0 to 39.
 fn forty_maps(rows: Str, doublings: Int, options: Options<Char>) -> List<Grid<Char>> {

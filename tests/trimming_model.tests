@@ -1,0 +1,75 @@
+// Checks trimming against a slow model, which judges each spike by measuring the whole map.
+
+import labelmap { Enlarged, Options }
+
+import ../survey { Picture }
+import ./squares
+import ./trials { Trial }
+
+// Checks that `after` can be reached from `before` by giving one spike at a time its label.
+fn expect_only_trims(before: List<List<Int>>, after: List<List<Int>>) {
+  var rows = copy before
+  while rows != after {
+    due = survey.spikes(rows).filter(((x, y), label) => after[y][x] == label)
+    expect not due.is_empty()
+    for (x, y), label in due {
+      // An earlier trim of this round could have changed a neighbor.
+      around = rows[y - 1..=y + 1].map(row => copy row[x - 1..=x + 1])
+      expect survey.spikes(around).get((1, 1)) == label
+      rows[y][x] = label
+    }
+  }
+}
+
+// Whether the map would break a rule if the spike at (x, y) took this label.
+fn Trial.must_keep(self, map: Enlarged<Int>, x: Int, y: Int, label: Int) -> Bool {
+  if @options.weights.get(label) == 0.0 { return true }
+
+  var labels = copy map.labels.rows
+  labels[y][x] = label
+  for corners in [false, true] {
+    if survey.region_counts(labels, corners) != survey.region_counts(@painted.rows, corners) {
+      return true
+    }
+  }
+
+  // At least one of the cells to its left and right has the label.
+  var ids = copy map.region_ids.rows
+  (loser, winner) = (ids[y][x], ids[y][if labels[y][x - 1] == label { x - 1 } else { x + 1 }])
+  ids[y][x] = winner
+  scale = 1 << @doublings
+  for (id, change) in [(loser, -1), (winner, 1)] {
+    (area, nominal) = (map.regions[id].area + change, map.regions[id].painted_area * scale * scale)
+    range = @options.area
+    if not (nominal * range.min_percent <= area * 100 <= nominal * range.max_percent) {
+      return true
+    }
+  }
+
+  (left, top) = (x / scale * scale, y / scale * scale)
+  painted_id = map.painted_region_ids.rows[y / scale][x / scale]
+  if not ids[top..top + scale].any(row => row[left..left + scale].has(painted_id)) { return true }
+
+  not @has_every_way(labels)
+}
+
+fn Trial.expect_exact_trimming(self) {
+  before = @run()
+  after = Trial { ..self, options: Options { ..@options, trim_spikes: true } }.run()
+  expect_only_trims(before.labels.rows, after.labels.rows)
+  for (x, y), label in survey.spikes(after.labels.rows) { expect @must_keep(after, x, y, label) }
+
+  survey.expect_same_layout(
+    Picture { labels: @painted.rows, ids: after.painted_region_ids.rows },
+    Picture { labels: after.labels.rows, ids: after.region_ids.rows },
+  )
+  expect @has_every_way(after.labels.rows)
+}
+
+test "on any map, only spikes change, and each that's left is needed by a rule" (seed: u64) {
+  set_time_limit(120s)
+  var trial = Trial(seed)
+  trial.options.passages = []
+  trial.doublings = min(trial.doublings, 3)
+  trial.expect_exact_trimming()
+}
