@@ -300,7 +300,7 @@ pub fn Canvas.try_trim(edit self, spike: Spike) -> Bool {
   shrunk = @regions[loser].grown_by(-1) else return false
   grown = @regions[winner].grown_by(1) else return false
   if @is_corner_link(cell) or @is_last_in_block(spike) { return false }
-  if not @travelers.all(traveler => traveler.allows(@painted, @ids, @scale, cell, winner)) {
+  if not @travelers.all(traveler => traveler.allows_trim(@painted, @ids, @scale, spike)) {
     return false
   }
 

@@ -3,6 +3,7 @@
 import ./contacts { share_border }
 import ./grid { Cell, Grid }
 import ./regions { RegionId, max_cells }
+import ./spikes { Spike }
 import ./ways { Ground, is_direction, is_usable, opens_no_way, place_of }
 
 pub type Percent = Int where 1 <= it <= 100
@@ -198,6 +199,52 @@ fn Traveler.can_step_back(
   }
 
   true
+}
+
+// Whether a spike can be trimmed, given that its block keeps some other cell of its painted region.
+// Only a square of one cell fits on a spike. It's a dead end, so it can only be needed as a stop.
+pub fn Traveler.allows_trim(
+  self,
+  painted: Grid<RegionId>,
+  ids: Grid<RegionId>,
+  scale: Scale,
+  spike: Spike,
+) -> Bool {
+  if @side(scale) > 1 or not @can_stand(ids, spike.cell) or @can_use(spike.winner) { return true }
+
+  (home, next) = (home_of(spike.cell, scale), home_of(spike.stem, scale))
+  if home == next or not @can_stand(painted, home) or not @can_stand(painted, next) { return true }
+
+  // The spike only leads to `next`, so it isn't the stop of a painted cell that has another way.
+  @has_other_way(painted, home, next) or @has_other_stop(ids, scale, spike)
+}
+
+// Whether a painted cell is on a side of the map, or has a usable neighbor besides `next`.
+fn Traveler.has_other_way(self, painted: Grid<RegionId>, home: Cell, next: Cell) -> Bool {
+  require painted.has(home)
+
+  home.neighbors().any(other => {
+    other != next and (not painted.has(other) or @can_stand(painted, other))
+  })
+}
+
+// Whether a square of one cell can go from a spike, through its stem's block, to another cell of
+// the spike's own block.
+fn Traveler.has_other_stop(self, ids: Grid<RegionId>, scale: Scale, spike: Spike) -> Bool {
+  (home, next) = (home_of(spike.cell, scale), home_of(spike.stem, scale))
+  var seen = Set.of([spike.cell]), pending: List<Cell> = [spike.cell]
+
+  // No cell is pending twice, so the list is empty before the count runs out.
+  for _ in 0..max_cells {
+    cell = pending.pop() else break
+    for other in cell.neighbors() {
+      if not @can_stand(ids, other) or not seen.add(other) { continue }
+      if home_of(other, scale) == home { return true }
+      if home_of(other, scale) == next { pending.push(other) }
+    }
+  }
+
+  false
 }
 
 // The square's side in fine cells. It's rounded up, so a doubling never more than doubles it.

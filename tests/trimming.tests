@@ -1,6 +1,6 @@
 // These tests see trimming as a user does.
 
-import labelmap { AreaRange, Cell, Enlarged, Options }
+import labelmap { AreaRange, Cell, Enlarged, Options, Passage }
 import random
 
 import ../survey
@@ -97,4 +97,21 @@ test "a label of weight 0 loses its spikes, and gains none" {
   maps = Maps("~~../~~../~~..", 4, Options { ..rough, weights }, each(0..40))
   expect spikes(maps.on).all(((x, y)) => maps.on.labels.rows[y][x] == '~')
   expect maps.changes().all(((x, y)) => maps.off.labels.rows[y][x] == '.')
+}
+
+test "a spike stays if it's the only stop for a traveler of one cell" {
+  passages: List<Passage<Char>> = [Passage { labels: ['.'], width_percent: 1 }]
+  options = Options { ..rough, weights: Map.of_pairs([('~', 2.0)]), passages }
+  map = Maps("~..~/~.~~/~~~~", 2, options, 12670).on
+
+  // The other land in the block of (4, 4) can only be reached through a block of water.
+  expect spikes(map).has((4, 4))
+  expect labelmap.to_text(map.labels).lines()[2..8] == [
+    "~~~~.......~~~~~",
+    "~~~~..~~.~~~~~~~",
+    "~~~~.~~~.~~~~~~~",
+    "~~~~~~~~.~~~~~~~",
+    "~~~~~~~..~~~~~~~",
+    "~~~~~~~..~~~~~~~",
+  ]
 }
