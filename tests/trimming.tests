@@ -115,3 +115,42 @@ test "a spike stays if it's the only stop for a traveler of one cell" {
     "~~~~~~~..~~~~~~~",
   ]
 }
+
+test "with no doublings, each painted cell stays" {
+  Maps { off, on } = Maps(each("~~~/~.~/~~~", "~~~/~.~/...", "T~T/~.~/...", "~"), 0, roomy, 0)
+  expect on == off
+}
+
+test "an island of one painted cell keeps some of that ground, however far it may shrink" {
+  area = AreaRange { min_percent: 0, max_percent: 400 }
+  options = Options { ..rough, area, weights: Map.of_pairs([('~', 4.0)]) }
+  rows = Maps("~~~/~.~/~~~", 1, options, each(0..40)).on.labels.rows
+  expect rows[2..4].any(row => row[2..4].has('.'))
+}
+
+test "a spike only stays for an area range if there's still no room for it at the end" {
+  area = AreaRange { min_percent: 99, max_percent: 101 }
+  var held = 0
+  for seed in 0..40 {
+    map = Maps("~~../~~../~~..", 3, Options { ..rough, area }, seed).on
+    expect areas(map).all(cells => 381 <= cells <= 387)
+    for (x, y) in spikes(map) {
+      expect map.regions[map.region_ids.rows[y][x]].area == 381
+      held += 1
+    }
+  }
+
+  expect held > 0
+}
+
+test "islands of one label stay linked at a corner, and those of two needn't" {
+  (rows, is_linked) = each(("~~~~/~.~~/~~.~/~~~~", true), ("~~~~/~.~~/~~T~/~~~~", false))
+  maps = List.filled_by(20, seed => Maps(rows, 3, rough, seed).on)
+  expect maps.all(map => survey.contacts(map.region_ids.rows).has((1, 2))) == is_linked
+  expect maps.any(map => not spikes(map).is_empty()) == is_linked
+}
+
+test "the lightest weight above 0 still wins its spikes" {
+  weights = Map.of_pairs([('.', 5e-324)])
+  expect spikes(Maps("~~../~~..", 3, Options { ..rough, weights }, each(0..10)).on).is_empty()
+}

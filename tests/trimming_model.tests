@@ -1,6 +1,7 @@
 // Checks trimming against a slow model, which judges each spike by measuring the whole map.
 
 import labelmap { Enlarged, Options }
+import random
 
 import ../survey { Picture }
 import ./squares
@@ -55,8 +56,13 @@ fn Trial.must_keep(self, map: Enlarged<Int>, x: Int, y: Int, label: Int) -> Bool
 
 // Returns the trimmed map, after checking that only spikes changed and that nothing was broken.
 fn Trial.trimmed(self) -> Enlarged<Int> {
-  map = Trial { ..self, options: Options { ..@options, trim_spikes: true } }.run()
-  expect_only_trims(@run().labels.rows, map.labels.rows)
+  var off_rng = random.new(@seed), on_rng = random.new(@seed)
+  untrimmed = labelmap.enlarge(@painted, @doublings, edit off_rng, @options)
+  options = Options { ..@options, trim_spikes: true }
+  map = labelmap.enlarge(@painted, @doublings, edit on_rng, options)
+  expect on_rng.next() == off_rng.next()
+
+  expect_only_trims(untrimmed.labels.rows, map.labels.rows)
   survey.expect_same_layout(
     Picture { labels: @painted.rows, ids: map.painted_region_ids.rows },
     Picture { labels: map.labels.rows, ids: map.region_ids.rows },
