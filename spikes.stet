@@ -29,3 +29,15 @@ pub inline fn spike_at(ids: Grid<RegionId>, cell: Cell) -> Spike? {
 
   none
 }
+
+// The cells that `spike_at` finds, in reading order.
+pub fn find_cells(ids: Grid<RegionId>) -> List<Cell> {
+  var cells = List<Cell>()
+  for y in 1..ids.height - 1 {
+    for x in 1..ids.width - 1 {
+      if spike_at(ids, Cell { x, y }) is not none { cells.push(Cell { x, y }) }
+    }
+  }
+
+  cells
+}
