@@ -17,6 +17,7 @@ data Arguments {
   seed: Int = 1,         // each seed gives a different map
   roughness: F64 = 0.5,  // from 0 for rounded to 1 for ragged
   passage: Int?,         // keep ways over dry ground this wide, in percent of a painted cell
+  trim_spikes: Bool,     // trim the single cells that poke out of a border
   svg: Bool,             // print an SVG picture in place of text
 }
 
@@ -30,6 +31,7 @@ fn main() -> u8 {
     weights: Map.of_pairs([('T', 1.5)]),
     keep_apart: [('~', '^')],
     roughness: arguments.roughness,
+    trim_spikes: arguments.trim_spikes,
   }
 
   if arguments.passage is some(width_percent) {

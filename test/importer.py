@@ -16,7 +16,8 @@ type Terrain = water | land
 
 fn main() {
   var rng = random.new(7)
-  options = Options<Terrain> { passages: [Passage { labels: [:land], width_percent: 50 }] }
+  passage = Passage<Terrain> { labels: [:land], width_percent: 50 }
+  options = Options<Terrain> { passages: [passage], trim_spikes: true }
   map = labelmap.enlarge(Grid<Terrain>.of_rows([[:water, :land, :water]]), 2, edit rng, options)
   Console.print("{map.labels.width} by {map.labels.height}, {map.regions.size} regions")
 }

@@ -1,5 +1,6 @@
 #!/usr/bin/env python3
 """Runs the built demo at a real size, and checks the regions and the detail in what it prints."""
+import re
 import subprocess
 import tempfile
 import zlib
@@ -26,6 +27,18 @@ def region_counts(rows):
     return counts
 
 
+def spikes(rows):
+    """Yields the label that each spike would take, leaving out those on a side of the map."""
+    for above, row, below in zip(rows, rows[1:], rows[2:]):
+        runs = re.finditer(r"(.)\1*", row)
+        ends = {x for run in runs for x in (run.start(), run.end() - 1)}
+        for x in ends - {0, len(row) - 1}:
+            across = [row[x - 1], row[x + 1], above[x], below[x]]
+            for other in set(across) - {row[x]}:
+                if across.count(other) >= 3:
+                    yield other
+
+
 with tempfile.TemporaryDirectory() as folder:
     demo = Path(folder) / "demo"
     subprocess.run(["stet", "build", "demo/main.stet", "-o", demo], check=True)
@@ -47,3 +60,10 @@ with tempfile.TemporaryDirectory() as folder:
     # A square of 64 has to get along the neck that's painted at (2, 4) to (2, 6).
     neck = [row[256 : 4 * 256] for row in rows[5 * 256 : 6 * 256]]
     assert all("." * 64 in row for row in neck), "the western neck is too narrow"
+
+    # Thousands of spikes go. The forests have used up their ranges, so they can't take them all, and
+    # land meets land at two corners, each of which can hold up to four.
+    trimmed = subprocess.check_output(command + ["--trim-spikes"], text=True, timeout=10).split()
+    assert (len(trimmed[0]), len(trimmed)) == (4096, 2560)
+    assert len(list(spikes(rows))) > 5000
+    assert sum(other != "T" for other in spikes(trimmed)) <= 8, "spikes were left"
