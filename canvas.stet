@@ -3,7 +3,7 @@
 
 must only panic explicitly
 
-part proofs/adopting, proofs/doubling, proofs/meeting, proofs/traveling
+part proofs/adopting, proofs/doubling, proofs/meeting, proofs/traveling, proofs/trims
 
 import ./area { AreaRange, is_within }
 import ./contacts {
@@ -12,6 +12,7 @@ import ./contacts {
 }
 import ./grid { Cell, Grid }
 import ./paths { are_connected, connection_laws, connections_carry_over }
+import ./places { is_by_block, is_last_ground, keeps_ground, stays_in_place }
 import ./regions {
   RegionId, area_of, has_only_ids_below, has_whole_regions, areas_are_bounded, max_cells,
   ids_match_connections, whole_and_separate_is_exact,
@@ -295,6 +296,20 @@ pub inline fn Canvas.try_adopt(edit self, cell: Cell, neighbor: Cell) -> Bool {
 // `try_adopt` is too cautious for this. A spike only borders that region, which already meets all
 // that the spike does, so no border can open or close.
 pub fn Canvas.try_trim(edit self, spike: Spike) -> Bool {
+  proved require spike.is_in(@ids), stays_in_place(@painted, @ids, @scale)
+  claim @has_rules_of(old self, 1)
+  claim @has_contacts_of(old self)
+  claim stays_in_place(@painted, @ids, @scale)
+  claim if result { spike.is_trimmed(old @ids, @ids) } else { identical(@ids, old @ids) }
+
+  // In labels, the cell had its new one across three edges, and not on itself.
+  claim if result {
+    label = @label_at(spike.cell)
+    (old self).label_at(spike.cell) != label
+      and spike.cell.neighbors().count(other => (old self).label_at(other) == label) >= 3
+  }
+
+  proof areas_fit(self)
   Spike { cell, winner, .. } = spike
   loser = @ids.at(cell)
   shrunk = @regions[loser].grown_by(-1) else return false
@@ -304,15 +319,31 @@ pub fn Canvas.try_trim(edit self, spike: Spike) -> Bool {
     return false
   }
 
+  spec before = @ids
   @ids.set(cell, winner)
+  prove spike.is_trimmed(before, @ids)
+  proof trimming_keeps_regions(before, @ids, @regions, spike, @forbidden)
+  proof trimming_keeps_contacts(before, @ids, spike)
+  proof center_is_no_corner_link(before, @ids, @regions, cell)
+  proof places.trimming_stays_in_place(@painted, before, @ids, @scale, spike)
+  prove every traveler in @travelers { traveler.is_suited_by(@painted, @ids, @scale) } by {
+    trimming_suits_traveler(traveler, @painted, before, @ids, @scale, spike)
+  }
+
   @regions[loser] = shrunk
   @regions[winner] = grown
+  proof only_labels_matter(@ids, old @regions, @regions, @forbidden)
   true
 }
 
 // Whether the cell meets another region of its own label.
 fn Canvas.is_corner_link(self, cell: Cell) -> Bool {
   require @ids.has(cell)
+  claim result or every at in 0..8 {
+    if @ids.get(around(cell, at)) is some(id) and id != @ids.at(cell) {
+      label_of(@regions, id) != label_of(@regions, @ids.at(cell))
+    }
+  }
 
   [(-1, -1), (1, -1), (1, 1), (-1, 1)].any(((right, down)) => {
     corner = Cell { x: cell.x + right, y: cell.y + down }
@@ -322,6 +353,11 @@ fn Canvas.is_corner_link(self, cell: Cell) -> Bool {
 
 // Whether the spike is all that a painted cell has left of its own region.
 fn Canvas.is_last_in_block(self, spike: Spike) -> Bool {
+  proved require spike.is_in(@ids)
+  claim result or not is_last_ground(@painted, @ids, @scale, spike.cell)
+
+  proof places.block_is_found_by_division(spike.cell, @scale)
+  proof places.block_is_found_by_division(spike.stem, @scale)
   (home, id) = (home_of(spike.cell, @scale), @ids.at(spike.cell))
   if @painted.get(home) != id or home_of(spike.stem, @scale) == home { return false }
   for y in home.y * @scale..home.y * @scale + @scale {

@@ -187,9 +187,7 @@ pub fn enlarge<Label: Key + Copy + Owned>(
   }
 
   proof numbers_keep_labels_apart(painted, canvas, label_ids, options.keep_apart)
-  style = options.style(label_ids)
-  grow(edit canvas, doublings, style, edit rng)
-  if options.trim_spikes { trimming.trim(edit canvas, style) }
+  grow(edit canvas, doublings, options.style(label_ids), options.trim_spikes, edit rng)
 
   fine_labels = canvas.labeled(labels)
   proof numbers_keep_labels_apart(fine_labels, canvas, label_ids, options.keep_apart)
@@ -212,8 +210,15 @@ pub fn enlarge<Label: Key + Copy + Owned>(
   map
 }
 
-fn grow(edit canvas: Canvas, doublings: Int, style: Style, edit rng: random.Rng) {
-  proved require doublings >= 0
+// Doubles and reshapes a fresh canvas, and then trims it if asked to.
+fn grow(
+  edit canvas: Canvas,
+  doublings: Int,
+  style: Style,
+  trim_spikes: Bool,
+  edit rng: random.Rng,
+) {
+  proved require doublings >= 0, identical(canvas.ids, canvas.painted)
   proved require style.weighs_labels_of(canvas), canvas.can_grow_by(4.power(doublings))
   claim canvas.regions.size == old canvas.regions.size
   claim canvas.has_rules_of(old canvas, 4.power(doublings))
@@ -258,6 +263,13 @@ fn grow(edit canvas: Canvas, doublings: Int, style: Style, edit rng: random.Rng)
       canvas.ids,
       2.power(done),
     )
+  }
+
+  if trim_spikes {
+    spec grown = canvas
+    prove canvas.scale == 2.power(doublings)
+    trimming.trim(edit canvas, style)
+    proof contacts_carry_over(old canvas, grown, canvas)
   }
 }
 

@@ -3,6 +3,7 @@
 
 import ./grid { Cell, Grid }
 import ./regions { RegionId }
+import ./spikes { Spike }
 
 // `fine` has a block of `scale` by `scale` cells for each painted cell. Some cell of each block is
 // in that painted cell's region, and the others are in its region or that of one of the eight
@@ -195,4 +196,91 @@ pub proof fn shrinking_never_gains(
       prove before.has(cell.parent()) and before.at(cell.parent()) == id
     }
   }
+}
+
+// The cell is the only one in its block that's in the painted cell's region.
+pub spec fn is_last_ground(
+  painted: Grid<RegionId>,
+  fine: Grid<RegionId>,
+  scale: Int,
+  cell: Cell,
+) -> Bool {
+  opaque
+
+  any home: Cell {
+    painted.has(home)
+      and is_by_block(cell, home, scale, 0)
+      and fine.get(cell) == painted.at(home)
+      and every other: Cell {
+        if other != cell and is_by_block(other, home, scale, 0) {
+          fine.get(other) != painted.at(home)
+        }
+      }
+  }
+}
+
+pub proof fn block_is_found_by_division(cell: Cell, scale: Int) {
+  require scale > 0, cell.x >= 0, cell.y >= 0
+  claim every home: Cell {
+    is_by_block(cell, home, scale, 0) == (home.x == cell.x / scale and home.y == cell.y / scale)
+  }
+}
+
+pub proof fn trimming_stays_in_place(
+  painted: Grid<RegionId>,
+  before: Grid<RegionId>,
+  after: Grid<RegionId>,
+  scale: Int,
+  spike: Spike,
+) {
+  require stays_in_place(painted, before, scale), spike.is_trimmed(before, after)
+  require not is_last_ground(painted, before, scale, spike.cell)
+  claim stays_in_place(painted, after, scale)
+
+  prove every home: Cell {
+    if painted.has(home) { has_in_block(after, home, scale, painted.at(home)) }
+  } by {
+    prove has_in_block(before, home, scale, painted.at(home))
+  }
+
+  // In a block of one cell, the spike would be needed.
+  prove scale > 1 by {
+    prove was_painted_near(painted, spike.cell, scale, before.at(spike.cell))
+  }
+
+  [up, right, down, left] = spike.cell.neighbors()
+  (first, second) = if spike.stem.x == spike.cell.x { (left, right) } else { (up, down) }
+  prove before.at(first) == spike.winner and before.at(second) == spike.winner
+  cell_between_is_near(painted, first, spike.cell, second, scale, spike.winner)
+}
+
+// The reaches of two painted cells never leave a gap of just one fine cell.
+proof fn cell_between_is_near(
+  painted: Grid<RegionId>,
+  first: Cell,
+  cell: Cell,
+  second: Cell,
+  scale: Int,
+  id: RegionId,
+) {
+  require scale > 1, first.is_next_to(cell), first.x <= cell.x, first.y <= cell.y
+  require first.x + second.x == 2 * cell.x, first.y + second.y == 2 * cell.y
+  require was_painted_near(painted, first, scale, id), was_painted_near(painted, second, scale, id)
+  claim was_painted_near(painted, cell, scale, id)
+
+  prove every a: Cell {
+    every b: Cell {
+      if is_by_block(first, a, scale, scale - 1) and is_by_block(second, b, scale, scale - 1) {
+        is_by_block(cell, a, scale, scale - 1) or is_by_block(cell, b, scale, scale - 1)
+      }
+    }
+  } by {
+    one_is_no_multiple(a.x - b.x + 3, scale)
+    one_is_no_multiple(a.y - b.y + 3, scale)
+  }
+}
+
+proof fn one_is_no_multiple(count: Int, scale: Int) {
+  require scale > 1
+  claim count * scale != 1
 }

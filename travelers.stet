@@ -210,13 +210,37 @@ pub fn Traveler.allows_trim(
   scale: Scale,
   spike: Spike,
 ) -> Bool {
+  proved require spike.is_in(ids)
+  claim if result { @can_accept_trim(painted, ids, scale, spike) }
+
+  prove @side(scale) == @ground(painted, ids, scale).side
+  prove if @can_stand(ids, spike.cell) and not @can_use(spike.winner) {
+    @ground(painted, ids, scale).is_dead_end(spike.cell, spike.stem)
+  }
+
   if @side(scale) > 1 or not @can_stand(ids, spike.cell) or @can_use(spike.winner) { return true }
 
   (home, next) = (home_of(spike.cell, scale), home_of(spike.stem, scale))
   if home == next or not @can_stand(painted, home) or not @can_stand(painted, next) { return true }
 
   // The spike only leads to `next`, so it isn't the stop of a painted cell that has another way.
-  @has_other_way(painted, home, next) or @has_other_stop(ids, scale, spike)
+  @has_other_way(painted, home, next) or @has_other_stop(painted, ids, scale, spike)
+}
+
+// What `allows_trim` finds out.
+pub spec fn Traveler.can_accept_trim(
+  self,
+  painted: Grid<RegionId>,
+  ids: Grid<RegionId>,
+  scale: Int,
+  spike: Spike,
+) -> Bool {
+  opaque
+
+  ground = @ground(painted, ids, scale)
+  is_usable(@usable, spike.winner)
+    or not ground.is_open(spike.cell)
+    or ground.can_spare_dead_end(spike.cell, spike.stem)
 }
 
 // Whether a painted cell is on a side of the map, or has a usable neighbor besides `next`.
@@ -230,17 +254,46 @@ fn Traveler.has_other_way(self, painted: Grid<RegionId>, home: Cell, next: Cell)
 
 // Whether a square of one cell can go from a spike, through its stem's block, to another cell of
 // the spike's own block.
-fn Traveler.has_other_stop(self, ids: Grid<RegionId>, scale: Scale, spike: Spike) -> Bool {
+fn Traveler.has_other_stop(
+  self,
+  painted: Grid<RegionId>,
+  ids: Grid<RegionId>,
+  scale: Scale,
+  spike: Spike,
+) -> Bool {
+  spec ground = @ground(painted, ids, scale)
+
+  proved require ground.side == 1, @can_stand(ids, spike.cell)
+  claim if result {
+    ground.has_other_stop(
+      place_of(spike.cell),
+      ground.home_of(spike.cell),
+      ground.home_of(spike.stem),
+    )
+  }
+
   (home, next) = (home_of(spike.cell, scale), home_of(spike.stem, scale))
-  var seen = Set.of([spike.cell]), pending: List<Cell> = [spike.cell]
+  var seen = Set<Cell>(), pending: List<Cell> = [spike.cell]
+  proof ways.search_starts(ground, spike.cell, home, next)
 
   // No cell is pending twice, so the list is empty before the count runs out.
   for _ in 0..max_cells {
+    invariant every each in pending {
+      ids.has(each) and ground.has_reached(spike.cell, each, home, next)
+    }
+
     cell = pending.pop() else break
     for other in cell.neighbors() {
-      if not @can_stand(ids, other) or not seen.add(other) { continue }
-      if home_of(other, scale) == home { return true }
-      if home_of(other, scale) == next { pending.push(other) }
+      invariant every each in pending {
+        ids.has(each) and ground.has_reached(spike.cell, each, home, next)
+      }
+
+      block = home_of(other, scale)
+      if block != home and block != next { continue }
+      if other == spike.cell or not @can_stand(ids, other) or not seen.add(other) { continue }
+      proof ways.search_goes_on(ground, spike.cell, cell, other, home, next)
+      if block == home { return true }
+      pending.push(other)
     }
   }
 

@@ -1,10 +1,11 @@
 // What it means for a traveler to keep its ways and get no new ones, and lemmas about that. None of
 // it is compiled.
 
-part proofs/moving, proofs/scaling, proofs/stepping
+part proofs/dead_ends, proofs/moving, proofs/scaling, proofs/stepping
 
 import ./contacts { Side, is_on_side, share_border }
 import ./grid { Cell, Grid }
+import ./places { has_in_block, is_by_block, keeps_ground }
 import ./regions { RegionId }
 
 // `usable` says of each region whether the traveler can use it.

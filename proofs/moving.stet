@@ -62,7 +62,7 @@ proof fn two_steps(ground: Ground, a: Place, b: Place, c: Place, way: Way) {
 }
 
 // What a change to the map does to the square's places.
-spec type Shift = staying | doubling | stepping_back(Cell, Cell)
+spec type Shift = staying | doubling | stepping_back(Cell, Cell) | relocating(Place, Place)
 
 spec fn Ground.moved(self, place: Place, shift: Shift) -> Place {
   opaque
@@ -71,6 +71,7 @@ spec fn Ground.moved(self, place: Place, shift: Shift) -> Place {
     :staying => place
     :doubling => Place { x: 2 * place.x, y: 2 * place.y }
     :stepping_back(lost, back) => if @covers(place, lost) { place.plus(back) } else { place }
+    :relocating(from, to) => if place == from { to } else { place }
   }
 }
 
