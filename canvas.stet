@@ -12,7 +12,7 @@ import ./contacts {
 }
 import ./grid { Cell, Grid }
 import ./paths { are_connected, connection_laws, connections_carry_over }
-import ./places { is_by_block, is_last_ground, keeps_ground, stays_in_place }
+import ./places { is_last_ground, keeps_ground, stays_in_place }
 import ./regions {
   RegionId, area_of, has_only_ids_below, has_whole_regions, areas_are_bounded, max_cells,
   ids_match_connections, whole_and_separate_is_exact,
@@ -356,8 +356,6 @@ fn Canvas.is_last_in_block(self, spike: Spike) -> Bool {
   proved require spike.is_in(@ids)
   claim result or not is_last_ground(@painted, @ids, @scale, spike.cell)
 
-  proof places.block_is_found_by_division(spike.cell, @scale)
-  proof places.block_is_found_by_division(spike.stem, @scale)
   (home, id) = (home_of(spike.cell, @scale), @ids.at(spike.cell))
   if @painted.get(home) != id or home_of(spike.stem, @scale) == home { return false }
   for y in home.y * @scale..home.y * @scale + @scale {

@@ -267,7 +267,7 @@ fn grow(
 
   if trim_spikes {
     spec grown = canvas
-    prove canvas.scale == 2.power(doublings)
+    prove canvas.scale == 2.power(doublings)  // So the blocks that trimming keeps are the same.
     trimming.trim(edit canvas, style)
     proof contacts_carry_over(old canvas, grown, canvas)
   }

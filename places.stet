@@ -219,13 +219,6 @@ pub spec fn is_last_ground(
   }
 }
 
-pub proof fn block_is_found_by_division(cell: Cell, scale: Int) {
-  require scale > 0, cell.x >= 0, cell.y >= 0
-  claim every home: Cell {
-    is_by_block(cell, home, scale, 0) == (home.x == cell.x / scale and home.y == cell.y / scale)
-  }
-}
-
 pub proof fn trimming_stays_in_place(
   painted: Grid<RegionId>,
   before: Grid<RegionId>,
@@ -239,18 +232,13 @@ pub proof fn trimming_stays_in_place(
 
   prove every home: Cell {
     if painted.has(home) { has_in_block(after, home, scale, painted.at(home)) }
-  } by {
-    prove has_in_block(before, home, scale, painted.at(home))
   }
 
   // In a block of one cell, the spike would be needed.
-  prove scale > 1 by {
-    prove was_painted_near(painted, spike.cell, scale, before.at(spike.cell))
-  }
+  prove scale > 1
 
   [up, right, down, left] = spike.cell.neighbors()
   (first, second) = if spike.stem.x == spike.cell.x { (left, right) } else { (up, down) }
-  prove before.at(first) == spike.winner and before.at(second) == spike.winner
   cell_between_is_near(painted, first, spike.cell, second, scale, spike.winner)
 }
 
@@ -267,20 +255,4 @@ proof fn cell_between_is_near(
   require first.x + second.x == 2 * cell.x, first.y + second.y == 2 * cell.y
   require was_painted_near(painted, first, scale, id), was_painted_near(painted, second, scale, id)
   claim was_painted_near(painted, cell, scale, id)
-
-  prove every a: Cell {
-    every b: Cell {
-      if is_by_block(first, a, scale, scale - 1) and is_by_block(second, b, scale, scale - 1) {
-        is_by_block(cell, a, scale, scale - 1) or is_by_block(cell, b, scale, scale - 1)
-      }
-    }
-  } by {
-    one_is_no_multiple(a.x - b.x + 3, scale)
-    one_is_no_multiple(a.y - b.y + 3, scale)
-  }
-}
-
-proof fn one_is_no_multiple(count: Int, scale: Int) {
-  require scale > 1
-  claim count * scale != 1
 }

@@ -88,12 +88,6 @@ proof fn count_shows_trims(before: Grid<RegionId>, after: Grid<RegionId>, trims:
   claim differs_by_trims(before, after)
 }
 
-pub proof fn trims_start(ids: Grid<RegionId>) {
-  claim differs_by_trims(ids, ids)
-
-  count_shows_trims(ids, ids, Trims { count: 0 })
-}
-
 pub proof fn trims_go_on(
   first: Grid<RegionId>,
   before: Grid<RegionId>,

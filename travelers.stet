@@ -213,7 +213,6 @@ pub fn Traveler.allows_trim(
   proved require spike.is_in(ids)
   claim if result { @can_accept_trim(painted, ids, scale, spike) }
 
-  prove @side(scale) == @ground(painted, ids, scale).side
   prove if @can_stand(ids, spike.cell) and not @can_use(spike.winner) {
     @ground(painted, ids, scale).is_dead_end(spike.cell, spike.stem)
   }
@@ -284,10 +283,6 @@ fn Traveler.has_other_stop(
 
     cell = pending.pop() else break
     for other in cell.neighbors() {
-      invariant every each in pending {
-        ids.has(each) and ground.has_reached(spike.cell, each, home, next)
-      }
-
       block = home_of(other, scale)
       if block != home and block != next { continue }
       if other == spike.cell or not @can_stand(ids, other) or not seen.add(other) { continue }

@@ -20,26 +20,16 @@ pub fn trim(edit canvas: Canvas, style: Style) {
   claim differs_by_trims(old canvas.ids, canvas.ids)
 
   var pending = spikes.find_cells(canvas.ids)
-  proof spikes.trims_start(canvas.ids)
 
   // Each trim shortens the borders by two edges, so the count can't run out. Unlike a `loop`, this
   // is seen to end by an importer who doesn't prove the package's claims.
   for _ in 0..max_cells {
     invariant canvas.has_rules_of(old canvas, 1) and canvas.ids.has_shape_of(old canvas.ids)
-    invariant canvas.has_contacts_of(old canvas)
-    invariant stays_in_place(canvas.painted, canvas.ids, canvas.scale)
-    invariant style.holds_back_weightless(old canvas, canvas.ids)
-    invariant differs_by_trims(old canvas.ids, canvas.ids)
     invariant every each in pending { (old canvas.ids).has(each) }
 
     var next = List<Cell>(), has_trimmed = false
     for cell in pending {
-      invariant canvas.has_rules_of(old canvas, 1) and canvas.ids.has_shape_of(old canvas.ids)
-      invariant canvas.has_contacts_of(old canvas)
-      invariant stays_in_place(canvas.painted, canvas.ids, canvas.scale)
-      invariant style.holds_back_weightless(old canvas, canvas.ids)
       invariant differs_by_trims(old canvas.ids, canvas.ids)
-      invariant every each in next { (old canvas.ids).has(each) }
 
       spike = spike_at(canvas.ids, cell) else continue
       if style.weights[canvas.regions[spike.winner].label] == 0.0 { continue }

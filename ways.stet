@@ -5,7 +5,7 @@ part proofs/dead_ends, proofs/moving, proofs/scaling, proofs/stepping
 
 import ./contacts { Side, is_on_side, share_border }
 import ./grid { Cell, Grid }
-import ./places { has_in_block, is_by_block, keeps_ground }
+import ./places { keeps_ground }
 import ./regions { RegionId }
 
 // `usable` says of each region whether the traveler can use it.

@@ -67,12 +67,6 @@ pub proof fn cell_is_on_way(ground: Ground, cell: Cell) {
       == (ground.is_open(cell)
         and (way.home == ground.home_of(cell) or way.next == ground.home_of(cell)))
   }
-
-  block_is_found_by_division(ground, cell)
-  prove ground.fits(place_of(cell)) == ground.is_open(cell)
-  prove every home: Cell {
-    ground.overlaps(place_of(cell), home) == ground.is_in_block(place_of(cell), home)
-  }
 }
 
 // A square of one cell can get from `start` to `cell`, which is in one of the two blocks.
@@ -87,10 +81,6 @@ pub spec fn Ground.has_reached(self, start: Cell, cell: Cell, home: Cell, next: 
 pub proof fn search_starts(ground: Ground, start: Cell, home: Cell, next: Cell) {
   require ground.side == 1, ground.scale > 0, ground.is_open(start), ground.home_of(start) == home
   claim ground.has_reached(start, start, home, next)
-
-  cell_is_on_way(ground, start)
-  stay(ground, place_of(start), Way { home, next })
-  stay(ground, place_of(start), Way { home: next, next: home })
 }
 
 pub proof fn search_goes_on(
@@ -114,9 +104,8 @@ pub proof fn search_goes_on(
   cell_is_on_way(ground, to)
   step(ground, place_of(from), place_of(to), out)
   go_on(ground, place_of(start), place_of(from), place_of(to), out)
-  step(ground, place_of(to), place_of(from), back)
-  go_on(ground, place_of(to), place_of(from), place_of(start), back)
-  prove ground.links(place_of(start), place_of(to), home, next)
+  step(ground, place_of(to), place_of(from), back)                    // The same step leads back,
+  go_on(ground, place_of(to), place_of(from), place_of(start), back)  // and then the old route.
 }
 
 // A larger square would cover two of the cell's neighbors.
@@ -175,17 +164,14 @@ proof fn journey_skips_dead_end(
 
   other_places_are_kept(before, after, lost, stem, from, way)
   if steps.size == 0 {
-    stay(after, from, way)
+    stay(after, from, way)  // The journey is over.
   } else if before.stands_on(steps[0], lost) {
     rest = steps[1..]
-    prove before.leads(steps[0], rest, to, way)
-    prove rest.size > 0 and before.leads(rest[0], rest[1..], to, way)
     only_stem_is_beside(before, lost, stem, from, way)
     only_stem_is_beside(before, lost, stem, rest[0], way)
     journey_skips_dead_end(before, after, lost, stem, rest[0], rest[1..], to, way)
   } else {
     journey_skips_dead_end(before, after, lost, stem, steps[0], steps[1..], to, way)
-    other_places_are_kept(before, after, lost, stem, steps[0], way)
     step(after, from, steps[0], way)
     go_on(after, from, steps[0], to, way)
   }
@@ -232,7 +218,6 @@ proof fn other_stops_keep_ways(
     if after.was_painted(home) { after.has_ways_from(stops, home) }
   } by {
     stop = stops.at(home)
-    prove before.has_ways_from(stops, home)
     other_places_are_kept(before, after, lost, stem, stop, way_at(home))
     prove every next: Cell {
       if after.was_painted(next) and home.is_next_to(next) {
@@ -254,8 +239,6 @@ proof fn other_stops_keep_ways(
       }
     }
   }
-
-  prove after.has_ways_between(stops)
 }
 
 // The square can't leave the dead end on a way that its stem isn't on.
@@ -269,7 +252,6 @@ proof fn dead_end_leads_to_stem(ground: Ground, lost: Cell, stem: Cell, to: Plac
       ground.is_on_way(place_of(stem), way)
     }
   } by {
-    prove journey.steps.size > 0 and ground.leads(journey.steps[0], journey.steps[1..], to, way)
     only_stem_is_beside(ground, lost, stem, journey.steps[0], way)
   }
 }
@@ -287,16 +269,12 @@ proof fn dead_end_has_one_way(ground: Ground, lost: Cell, stem: Cell, stops: Sto
   cell_is_on_way(ground, stem)
   prove ground.has_ways_from(stops, home)
   prove every to: Place {
-    if to != place_of(lost) and ground.can_move(place_of(lost), to, way_at(home)) { false }
-  } by {
-    dead_end_leads_to_stem(ground, lost, stem, to, way_at(home))
+    if ground.can_move(place_of(lost), to, way_at(home)) { to == place_of(lost) }
   }
 
-  prove every side: Side { not ground.can_reach(place_of(lost), side, home) }
   prove every other: Cell {
     if home.is_next_to(other) and ground.was_painted(other) { other == next }
   } by {
-    prove ground.has_ways_from(stops, other)
     dead_end_leads_to_stem(ground, lost, stem, stops.at(other), Way { home, next: other })
   }
 }
@@ -340,45 +318,18 @@ proof fn relocating_keeps_ways(
   }
 
   prove every each: Cell {
-    if ground.was_painted(each) {
-      moved.has(each) and moved.at(each) == if each == home { other } else { stops.at(each) }
-    }
-  } by {
-    prove ground.has_ways_from(stops, each)
-  }
-
-  prove every each: Cell {
     if ground.was_painted(each) { ground.has_ways_from(moved, each) }
   } by {
-    prove ground.has_ways_from(stops, each)
     prove every next: Cell {
       if ground.was_painted(next) and each.is_next_to(next) {
         ground.can_move(moved.at(each), moved.at(next), Way { home: each, next })
       }
     } by {
       way = Way { home: each, next }
-      prove ground.can_move(stops.at(each), stops.at(next), way)
       if each == home {
-        prove ground.links(stop, other, home, next)
         go_on(ground, other, stop, stops.at(next), way)
       } else if next == home {
-        prove ground.links(stop, other, home, each)
         go_on(ground, stops.at(each), stop, other, way)
-      }
-    }
-
-    prove every side: Side {
-      if each == home and is_on_side(ground.painted, home, side) {
-        ground.can_reach(other, side, home)
-      }
-    } by {
-      prove ground.links(stop, other, home, home) and ground.can_reach(stop, side, home)
-      prove every to: Place {
-        if ground.is_against(to, side) and ground.can_move(stop, to, way_at(home)) {
-          ground.can_reach(other, side, home)
-        }
-      } by {
-        go_on(ground, other, stop, to, way_at(home))
       }
     }
   }
@@ -396,23 +347,12 @@ proof fn stop_has_replacement(ground: Ground, lost: Cell, stem: Cell, stops: Sto
 
   next = ground.home_of(stem)
   if home == next {
-    cell_is_on_way(ground, stem)
     prove every each: Cell { ground.links(place_of(lost), place_of(stem), home, each) } by {
       search_starts(ground, lost, home, each)
       search_goes_on(ground, lost, lost, stem, home, each)
     }
-
-    prove ground.can_replace(place_of(lost), place_of(stem), home)
   } else if ground.was_painted(next) {
     dead_end_has_one_way(ground, lost, stem, stops)
-    prove ground.has_other_stop(place_of(lost), home, next)
-    prove every other: Place {
-      if other != place_of(lost)
-          and ground.is_on_way(other, way_at(home))
-          and ground.links(place_of(lost), other, home, next) {
-        ground.can_replace(place_of(lost), other, home)
-      }
-    }
   } else {
     // The painted cell has no way at all, so any usable cell of its block will do.
     dead_end_has_one_way(ground, lost, stem, stops)
@@ -420,8 +360,6 @@ proof fn stop_has_replacement(ground: Ground, lost: Cell, stem: Cell, stops: Sto
       if cell != lost and ground.is_open(cell) and ground.home_of(cell) == home {
         ground.can_replace(place_of(lost), place_of(cell), home)
       }
-    } by {
-      cell_is_on_way(ground, cell)
     }
   }
 }
@@ -442,16 +380,6 @@ proof fn block_has_other_ground(before: Ground, after: Ground, lost: Cell) {
   require before.was_painted(home)
 
   claim before.has_other_ground(lost)
-
-  prove has_in_block(after.ids, home, after.scale, after.painted.at(home))
-  prove every cell: Cell {
-    if after.is_open(cell) and is_by_block(cell, home, after.scale, 0) {
-      before.has_other_ground(lost)
-    }
-  } by {
-    block_is_found_by_division(before, cell)
-    prove before.is_in_block(place_of(cell), home)
-  }
 }
 
 // That cell has stopped being usable, and nothing else has changed.
@@ -467,7 +395,6 @@ pub proof fn losing_dead_end_keeps_ways(before: Ground, after: Ground, lost: Cel
   claim after.has_every_way()
 
   (home, stop) = (before.home_of(lost), place_of(lost))
-  prove before.is_dead_end(lost, stem)
   prove every stops: Stops {
     if before.has_ways_between(stops) { after.has_every_way() }
   } by {
@@ -475,7 +402,6 @@ pub proof fn losing_dead_end_keeps_ways(before: Ground, after: Ground, lost: Cel
       if before.was_painted(each) and before.stands_on(stops.at(each), lost) { each == home }
     } by {
       cell_is_on_way(before, lost)
-      prove before.has_ways_from(stops, each)
     }
 
     if before.was_painted(home) and before.stands_on(stops.at(home), lost) {
@@ -488,8 +414,6 @@ pub proof fn losing_dead_end_keeps_ways(before: Ground, after: Ground, lost: Cel
         moved = before.moved_stops(stops, :relocating(stop, other))
         other_stops_keep_ways(before, after, lost, stem, moved)
       }
-    } else {
-      other_stops_keep_ways(before, after, lost, stem, stops)
     }
   }
 }

@@ -51,8 +51,6 @@ proof fn trimming_opens_no_border(before: Grid<RegionId>, after: Grid<RegionId>,
     }
   }
 
-  cell = spike.cell
-  cells_make_contact(before, cell, around(cell, if spike.stem.x == cell.x { 2 } else { 0 }))
   prove every a: Cell {
     every b: Cell {
       if a.is_next_to(b)
@@ -61,8 +59,6 @@ proof fn trimming_opens_no_border(before: Grid<RegionId>, after: Grid<RegionId>,
         share_border(before, owner_of(after, a), owner_of(after, b))
       }
     }
-  } by {
-    cells_make_contact(before, a, b)
   }
 }
 
