@@ -6,6 +6,8 @@
   range or be a traveler's only stop. For now those rules win, and the spike stays.
 - The same goes for a spike that's the last of its region in its painted cell, or that meets another
   region of its label at a corner. Both are promised of every map, so for now these stay too.
+- A spike counts as a traveler's only stop by README.md's proved promise, that the square overlaps
+  one of a way's two blocks. The looser rule below, of the blocks around them, would free some.
 
 ## Rules that always hold
 1. No island, lake or narrow connection is cut, joined to another or lost: each label has the same
@@ -50,8 +52,8 @@
 - A spike is a fine cell with one and the same other label across at least three of its edges.
   There's no label beyond a side of the map.
 - Trimming is off by default. It happens once, after the last doubling, to the map that the call
-  gives without it, and never causes a refusal. It goes on, in a fixed order, until each spike that's
-  left would give a cell to a label of weight 0 or break another rule here.
+  gives without it, and never causes a refusal. It goes on, in a fixed order, until each spike
+  that's left would give a cell to a label of weight 0 or break another rule here.
 - Other weights, roughness and each doubling's share of a range play no part in trimming.
 - With no doublings nothing is trimmed, since each painted cell keeps its one fine cell.
 - A call that fails draws no random numbers.

@@ -53,6 +53,7 @@ across edges, so paint a river or a bridge with cells that share edges, and not 
 | `area` | 75% to 125% | How far each region may shrink or grow from its painted share of the map. |
 | `area_by_label` | none | A different range for the regions of some labels. |
 | `passages` | none | Labels that a traveler can use, and how wide their ways have to stay. See below. |
+| `trim_spikes` | off | Whether to trim the single cells that poke out of a border. See below. |
 
 A border only moves if one side may shrink and the other may grow, so leave room on both sides of
 100%. A weight of 0 leaves small regions squarish, and a weight of 0.25 looks more natural.
@@ -68,7 +69,7 @@ A border only moves if one side may shrink and the other may grow, so leave room
 if labels that are to be kept apart already share an edge, or if the result would have 2^32 cells or
 more, since ids have 32 bits. It doesn't check that the result fits in memory, so limit any
 `doublings` that come from outside. With the same seed, fewer doublings give an earlier stage of the
-same map.
+same map, before any trimming.
 
 ## Passages
 
@@ -98,17 +99,48 @@ changes is the look of things that are painted one cell wide:
 | Above 50% | It's nearly straight, and an island of one cell is squarish. |
 | 100% | Its shores can hardly move inward, so they look ruled where the other side is heavier, or is a narrow way at 100% too. |
 
+## Trimming spikes
+
+A simple tile set has no piece for a *spike*, a fine cell that has one and the same other label
+across at least three of its edges. Corners don't count, and there's no label beyond a side of the
+map. With `trim_spikes: true`, each spike takes that label. That can make its neighbor a spike, so a
+whisker one cell wide goes altogether.
+
+    Off         On
+    ~~~~....    ~~~~....
+    ~~~~~~..    ~~~~....
+    ~~~~....    ~~~~....
+    ~~~.....    ~~~~....
+    ~~~~....    ~~~~....
+
+It happens once, after the last doubling, to the map that you'd get with the option off. The region
+ids and areas describe the trimmed map. It draws no random numbers, never causes a refusal, and
+doesn't look at roughness or at weights other than 0.
+
+Every other promise still holds, so **a few spikes may be left**:
+
+| A spike stays if | To have fewer of those |
+|-|-|
+| It would take a label of weight 0. | Give that label a small weight. |
+| Either region's area would leave its range. Spikes aren't swapped in pairs. | Widen the range. A heavy label tends to use all of its own. |
+| Two regions would be joined, or it meets another region of its label at a corner. | Don't paint two regions of one label corner to corner. |
+| It's the last cell that a painted cell's region has in that block. | Double more often. With no doublings, nothing is trimmed. |
+| It may be the only stop in its block for a traveler of one fine cell. This is rare. | Widen the passage. |
+
+At 4 doublings the demo's island goes from over 200 spikes to a handful, for a typical seed.
+
 ## The demo
 
     stet build demo/main.stet -o tmp/demo
     tmp/demo
     tmp/demo demo/island.txt --doublings 5 --seed 3 --svg > tmp/island.svg
     tmp/demo --doublings 5 --passage 25 --svg > tmp/passable.svg
+    tmp/demo --doublings 4 --trim-spikes --svg > tmp/trimmed.svg
 
 Its 16 by 10 island grows to 4,096 by 2,560 cells in about 0.2 s, with about 10 bytes of memory for
 each cell. Borders cost the most, so a painting of pure noise takes some 40 times as long, and
-4 times the memory, for a result of the same size. With a passage of 25% for its dry labels, the
-island takes only a little longer.
+4 times the memory, for a result of the same size. With a passage of 25% for its dry labels, or
+with its spikes trimmed, the island takes only a little longer.
 
 ## What's proved
 
@@ -141,10 +173,14 @@ And for every map that it returns:
   square overlaps the block that it's leaving or the one that it's going to.
 - Two regions of one passage share an edge only if they did in the painting.
 
+And of the step that trims, whose claims are in trimming.stet and on `Canvas.try_trim`:
+
+- It changes one cell at a time, only when that's a spike, and only to the label that makes it one.
+
 The proofs are checked here for labels that are Chars or Ints. Your own release proves some of them
 again for your type of label, which can take half a minute the first time.
 
-`stet add` counts 13 unproved guards, since it doesn't use the claims. They're still checked at run
+`stet add` counts 14 unproved guards, since it doesn't use the claims. They're still checked at run
 time, but none can fail in a call of `enlarge`, `parse`, `to_text` or `Grid.of_rows`. That proof
 doesn't cover your own calls of a Grid's or a Cell's methods: `at` panics for a cell off the grid.
 
@@ -153,7 +189,10 @@ doesn't cover your own calls of a Grid's or a Cell's methods: `at` panics for a 
 - That borders do move, and what roughness and weights do to them. A map that was only scaled up
   would meet every claim. The tests of outlines use ranges that are at least as wide as the default.
 - How passages look, and that their order, repeated labels and absent labels have no effect.
-- That a seed's map without passages hasn't changed, for three runs of the demo.
+- That trimming starts from the map that the option off gives, and leaves the generator the same.
+- That trimming leaves no spike but those that a rule needs. For a traveler of one fine cell the
+  check is a little cautious, and it kept one spike needlessly out of some 600,000 in a trial.
+- That a seed's map without passages or trimming hasn't changed, for three runs of the demo.
 - The options' defaults, and that a call advances the generator.
 - That a seed repeats its map, that fewer doublings give an earlier stage, and that a label of
   weight 0 doesn't win back at one stage what it lost at another.
@@ -167,3 +206,5 @@ doesn't cover your own calls of a Grid's or a Cell's methods: `at` panics for a 
 Generated paintings are up to 6 by 6. The layout and the stages are also tried on ten fixed ones,
 which are up to 200 cells long or are doubled up to six times. Passages are also checked by a slow
 search for their stops, on generated paintings and on sixteen larger maps.
+Trimming is checked on generated paintings by a slow model, which replays each trim and tries each
+spike that's left. With passages, it tries those spikes on eight fixed paintings.

@@ -61,8 +61,8 @@ with tempfile.TemporaryDirectory() as folder:
     neck = [row[256 : 4 * 256] for row in rows[5 * 256 : 6 * 256]]
     assert all("." * 64 in row for row in neck), "the western neck is too narrow"
 
-    # Thousands of spikes go. The forests have used up their ranges, so they can't take them all, and
-    # land meets land at two corners, each of which can hold up to four.
+    # Thousands of spikes go. The forests have used up their ranges, so they can't take them all,
+    # and land meets land at two corners, each of which can hold up to four.
     trimmed = subprocess.check_output(command + ["--trim-spikes"], text=True, timeout=10).split()
     assert (len(trimmed[0]), len(trimmed)) == (4096, 2560)
     assert len(list(spikes(rows))) > 5000
