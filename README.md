@@ -158,31 +158,35 @@ And for every map that it returns:
 - Each label has the same number of regions as in the painting. In both grids, two cells have the
   same region id exactly when one can walk between them on one label, every cell has its region's
   label, and no region is empty.
-- Each region stays where it was painted. In the square that a painted cell grows into, at least one
-  cell is in its region, and the rest are in that or the region of one of the eight cells around it.
+- Each region stays where it was painted. A painted cell's region keeps at least one cell of the
+  block that it grows into, and no region spreads past the blocks around its own.
 - Regions that shared a border still do, and those that didn't meet, even at a corner, still don't.
   Each region reaches exactly the same sides of the map.
-- A lake stays inside its island. Regions that others walled in, with no gap even at a corner, are
-  still walled in by them.
+- Regions that others walled in, with no gap even at a corner, are still walled in by them. So a
+  lake stays inside its island, unless it already met the sea at a corner.
 - Two regions of one label meet at a corner exactly if they did in the painting.
 - Labels that are kept apart never share an edge.
 - The reported areas are the true counts of cells, and each region's is within its range.
-- A label of weight 0 has no cell outside the squares where it was painted.
+- A label of weight 0 has no cell outside the blocks where it was painted.
 - For each passage, every painted way is open. Each painted cell of its labels has one stop, from
   which the traveler can reach its neighbors' stops and its sides of the map. All the way, the
-  square overlaps the block that it's leaving or the one that it's going to.
+  traveler overlaps the block that it's leaving or the one that it's going to.
 - Two regions of one passage share an edge only if they did in the painting.
 
-And of the step that trims, whose claims are in trimming.stet and on `Canvas.try_trim`:
+That last rule is all that's proved of "no new way opens". It doesn't rule out a shortcut between
+two parts of one region. Trimming can open one today, through a barrier of two labels that only meet
+at a corner. REVIEWS.md has an example.
 
-- It changes one cell at a time, only when that's a spike, and only to the label that makes it one.
+The trimming step is proved to change a cell only when it's a spike, and only to the label that
+makes it one (trimming.stet and `Canvas.try_trim`). That it trims anything, and that it runs only
+when you ask for it, are only tested.
 
 The proofs are checked here for labels that are Chars or Ints. Your own release proves some of them
 again for your type of label, which can take half a minute the first time.
 
-`stet add` counts 14 unproved guards, since it doesn't use the claims. They're still checked at run
-time, but none can fail in a call of `enlarge`, `parse`, `to_text` or `Grid.of_rows`. That proof
-doesn't cover your own calls of a Grid's or a Cell's methods: `at` panics for a cell off the grid.
+`stet add` warns of 14 guards, or checks at run time, that could panic. It doesn't read the claims,
+which prove that none can fail in a call of `enlarge`, `parse`, `to_text` or `Grid.of_rows`. Your
+own calls of a Grid's or a Cell's methods aren't covered: `at` panics for a cell off the grid.
 
 ## What's only tested
 
