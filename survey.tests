@@ -100,6 +100,21 @@ pub fn spikes<T: Key + Plain>(rows: [List<T>]) -> Map<(Int, Int), T> {
   found
 }
 
+// The fewest steps across edges, over these labels, from the top left cell to the bottom left one.
+pub fn trip<T: Key + Plain>(rows: [List<T>], labels: [T]) -> Int? {
+  var seen = rows.map(row => row.map(_ => false)), pending = Deque<(Int, Int, Int)>()
+  pending.push_back((0, 0, 0))
+  while pending.pop_front() is some((x, y, steps)) {
+    label = rows.get(y)?.get(x) else continue
+    if seen[y][x] or not labels.has(label) { continue }
+    if x == 0 and y == rows.size - 1 { return steps }
+    seen[y][x] = true
+    for (dx, dy) in edge_steps { pending.push_back((x + dx, y + dy, steps + 1)) }
+  }
+
+  none
+}
+
 // A map's labels, and its region ids.
 pub data Picture { labels: List<List<Int>>, ids: List<List<u32>> }
 
@@ -162,3 +177,6 @@ expect blocky_regions([[0, 0, 1, 1, 2, 2], [0, 0, 1, 2, 2, 2]], 2) == Set.of([0]
 
 expect spikes([[0, 1, 0], [1, 0, 1], [2, 1, 0]])
   == Map.of_pairs([((1, 0), 0), ((1, 1), 1), ((2, 1), 0)])
+
+expect trip([[0, 0, 0], [1, 0, 0], [0, 2, 0], [0, 0, 0]], [0]) == 7
+expect trip([[0, 0], [1, 0], [0, 2]], [0]) is none

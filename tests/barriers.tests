@@ -1,0 +1,50 @@
+// These tests see barriers as a user does. In each painting, a wall and a river meet at a corner.
+
+import labelmap { AreaRange, Options, Passage }
+import random
+
+import ../survey
+
+type Rows = List<List<Char>>
+
+const wall = rows_of(".T......../........../##......../..~~~~~~~./........../.T........")
+
+fn rows_of(text: Str) -> Rows { text.split('/').map(row => row.char_list()) }
+
+fn enlarged(painted: Rows, doublings: Int, options: Options<Char>, seed: Int) -> Rows {
+  var rng = random.new(seed)
+  labelmap.enlarge(labelmap.Grid.of_rows(painted), doublings, edit rng, options).labels.rows
+}
+
+fn on_foot(width_percent: Int) -> Options<Char> {
+  Options { passages: [Passage { labels: ['.', 'T'], width_percent }] }
+}
+
+fn is_shut(map: Rows) -> Bool { survey.contacts(map).has(('#', '~')) }
+
+fn trip(map: Rows) -> Int {
+  survey.trip(map, ['.', 'T']) else panic("there's no way around")
+}
+
+test "after trimming, the trip still goes around the river" {
+  options = Options { ..each(Options<Char> {}, on_foot(25), on_foot(50)), trim_spikes: true }
+  map = enlarged(wall, 2, options, each(0..40))
+  expect trip(map) >= 89
+  expect is_shut(map)
+}
+
+test "only a few spikes stay to keep a corner shut" {
+  set_time_limit(120s)
+  seed = each(0..40)
+  options = Options<Char> { area: AreaRange { min_percent: 10, max_percent: 400 } }
+  expect 40 <= survey.spikes(enlarged(wall, 4, options, seed)).size <= 80
+
+  trimmed = enlarged(wall, 4, Options { ..options, trim_spikes: true }, seed)
+  expect survey.spikes(trimmed).size <= 4
+  expect is_shut(trimmed)
+}
+
+test "trimming doesn't part a wall and a river that reach no side" {
+  painted = rows_of("......../.##...../...~~~~./........")
+  expect is_shut(enlarged(painted, 3, Options { trim_spikes: true }, each(0..40)))
+}
