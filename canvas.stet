@@ -8,7 +8,7 @@ part proofs/adopting, proofs/doubling, proofs/meeting, proofs/traveling, proofs/
 import ./area { AreaRange, is_within }
 import ./contacts {
   adds_no_contacts, beyond_bottom, beyond_left, beyond_right, beyond_top, cells_make_contact,
-  keeps_borders, keeps_contacts, meet, owner_of, share_border, touch,
+  keeps_borders, keeps_contacts, meet, opens_no_gap, owner_of, share_border, touch,
 }
 import ./grid { Cell, Grid }
 import ./paths { are_connected, connection_laws, connections_carry_over }
@@ -299,6 +299,7 @@ pub fn Canvas.try_trim(edit self, spike: Spike) -> Bool {
   proved require spike.is_in(@ids), stays_in_place(@painted, @ids, @scale)
   claim @has_rules_of(old self, 1)
   claim @has_contacts_of(old self)
+  claim opens_no_gap(old @ids, @ids)
   claim stays_in_place(@painted, @ids, @scale)
   claim if result { spike.is_trimmed(old @ids, @ids) } else { identical(@ids, old @ids) }
 

@@ -72,6 +72,17 @@ pub spec fn adds_no_contacts(before: Grid<RegionId>, after: Grid<RegionId>) -> B
   }
 }
 
+// Owners that met, even only at a corner, still do.
+pub spec fn opens_no_gap(before: Grid<RegionId>, after: Grid<RegionId>) -> Bool {
+  opaque
+
+  every first: Int {
+    every second: Int {
+      if first != second and meet(before, first, second) { meet(after, first, second) }
+    }
+  }
+}
+
 pub spec type Side = top | bottom | left | right
 
 pub spec fn is_on_side(ids: Grid<RegionId>, cell: Cell, side: Side) -> Bool {

@@ -4,6 +4,7 @@ must only panic explicitly
 
 import ./borders { Style }
 import ./canvas { Canvas, contacts_carry_over }
+import ./contacts { opens_no_gap }
 import ./grid { Cell }
 import ./places { stays_in_place }
 import ./regions { max_cells }
@@ -14,6 +15,7 @@ pub fn trim(edit canvas: Canvas, style: Style) {
   proved require stays_in_place(canvas.painted, canvas.ids, canvas.scale)
   claim canvas.has_rules_of(old canvas, 1)
   claim canvas.has_contacts_of(old canvas)
+  claim opens_no_gap(old canvas.ids, canvas.ids)
   claim canvas.scale == old canvas.scale
     and stays_in_place(canvas.painted, canvas.ids, canvas.scale)
   claim style.holds_back_weightless(old canvas, canvas.ids)

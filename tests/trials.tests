@@ -27,6 +27,18 @@ pub fn Trial.new(seed: u64) -> Trial {
   }
 }
 
+// Obstacles are scattered over the dark squares of a chessboard, so they only meet at corners. The
+// ground between them is mostly 0, with some 1.
+pub fn Trial.with_corners(seed: u64) -> Trial {
+  var rng = random.new(seed)
+  rows = List.filled_by(6, y => List.filled_by(6, x => {
+    is_obstacle = (x + y) % 2 == 0 and rng.chance(0.6)
+    if is_obstacle { rng.between(2, 6) } else if rng.chance(0.2) { 1 } else { 0 }
+  }))
+
+  Trial { ..Trial(rng.next()), painted: Grid.of_rows(rows), doublings: rng.between(1, 3) }
+}
+
 pub fn Trial.run(self) -> Enlarged<Int> {
   var rng = random.new(@seed)
   labelmap.enlarge(@painted, @doublings, edit rng, @options)

@@ -38,6 +38,8 @@ fn Trial.must_keep(self, map: Enlarged<Int>, x: Int, y: Int, label: Int) -> Bool
   var ids = copy map.region_ids.rows
   (loser, winner) = (ids[y][x], ids[y][if labels[y][x - 1] == label { x - 1 } else { x + 1 }])
   ids[y][x] = winner
+  if not survey.contacts(ids).has_all(survey.contacts(map.region_ids.rows)) { return true }
+
   scale = 1 << @doublings
   for (id, change) in [(loser, -1), (winner, 1)] {
     (area, nominal) = (map.regions[id].area + change, map.regions[id].painted_area * scale * scale)
@@ -63,6 +65,7 @@ fn Trial.trimmed(self) -> Enlarged<Int> {
   expect on_rng.next() == off_rng.next()
 
   expect_only_trims(untrimmed.labels.rows, map.labels.rows)
+  expect survey.contacts(map.region_ids.rows) == survey.contacts(untrimmed.region_ids.rows)
   survey.expect_same_layout(
     Picture { labels: @painted.rows, ids: map.painted_region_ids.rows },
     Picture { labels: map.labels.rows, ids: map.region_ids.rows },
@@ -87,6 +90,18 @@ test "on any map without passages, each spike that's left is needed by a rule" (
   trial.options.passages = []
   trial.doublings = min(trial.doublings, 3)
   trial.expect_exact_trimming()
+}
+
+test "on any map of many corners, trimming opens none, and leaves no needless spike" (seed: u64) {
+  set_time_limit(120s)
+  var trial = Trial.with_corners(seed)
+  trial.options.passages = []
+  trial.expect_exact_trimming()
+}
+
+test "on any map of many corners, trimming opens none with passages either" (seed: u64) {
+  set_time_limit(120s)
+  _ = Trial.with_corners(seed).trimmed()
 }
 
 // The seeds are fixed, since a traveler of one cell very rarely keeps a spike that it could spare.
