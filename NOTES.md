@@ -23,6 +23,7 @@
 9. Every rule that holds without passages holds with them.
 10. Trimming changes a cell only when it's a spike, and only to the label that makes it one.
 11. Trimming doesn't change which random numbers are drawn.
+12. Trimming never opens a gap between two regions that meet.
 
 ## Other rules
 - Only edges connect, so a river that's painted as a diagonal line is a chain of ponds. Each label's

@@ -123,7 +123,8 @@ Every other promise still holds, so **a few spikes may be left**:
 |-|-|
 | It would take a label of weight 0. | Give that label a small weight. |
 | Either region's area would leave its range. Spikes aren't swapped in pairs. | Widen the range. A heavy label tends to use all of its own. |
-| Two regions would be joined, or it meets another region of its label at a corner. | Don't paint two regions of one label corner to corner. |
+| Two regions would be joined. | Don't paint two regions of one label corner to corner. |
+| Its region would no longer meet another, of any label, that it touches at a corner. | Paint the two so that they share an edge, or don't meet. |
 | It's the last cell that a painted cell's region has in that block. | Double more often. With no doublings, nothing is trimmed. |
 | It may be the only stop in its block for a traveler of one fine cell. This is rare. | Widen the passage. |
 
@@ -174,12 +175,12 @@ And for every map that it returns:
 - Two regions of one passage share an edge only if they did in the painting.
 
 That last rule is all that's proved of "no new way opens". It doesn't rule out a shortcut between
-two parts of one region. Trimming can open one today, through a barrier of two labels that only meet
-at a corner. REVIEWS.md has an example.
+two parts of one region.
 
 The trimming step is proved to change a cell only when it's a spike, and only to the label that
-makes it one (trimming.stet and `Canvas.try_trim`). That it trims anything, and that it runs only
-when you ask for it, are only tested.
+makes it one. Two regions that meet before it, even only at a corner, still meet after it
+(trimming.stet and `Canvas.try_trim`). That it trims anything, and that it runs only when you ask
+for it, are only tested.
 
 The proofs are checked here for labels that are Chars or Ints. Your own release proves some of them
 again for your type of label, which can take half a minute the first time.

@@ -315,7 +315,7 @@ pub fn Canvas.try_trim(edit self, spike: Spike) -> Bool {
   loser = @ids.at(cell)
   shrunk = @regions[loser].grown_by(-1) else return false
   grown = @regions[winner].grown_by(1) else return false
-  if @is_corner_link(cell) or @is_last_in_block(spike) { return false }
+  if spike.is_corner_link(@ids) or @is_last_in_block(spike) { return false }
   if not @travelers.all(traveler => traveler.allows_trim(@painted, @ids, @scale, spike)) {
     return false
   }
@@ -325,7 +325,7 @@ pub fn Canvas.try_trim(edit self, spike: Spike) -> Bool {
   prove spike.is_trimmed(before, @ids)
   proof trimming_keeps_regions(before, @ids, @regions, spike, @forbidden)
   proof trimming_keeps_contacts(before, @ids, spike)
-  proof center_is_no_corner_link(before, @ids, @regions, cell)
+  proof trimming_opens_no_gap(before, @ids, spike)
   proof places.trimming_stays_in_place(@painted, before, @ids, @scale, spike)
   prove every traveler in @travelers { traveler.is_suited_by(@painted, @ids, @scale) } by {
     trimming_suits_traveler(traveler, @painted, before, @ids, @scale, spike)
@@ -335,21 +335,6 @@ pub fn Canvas.try_trim(edit self, spike: Spike) -> Bool {
   @regions[winner] = grown
   proof only_labels_matter(@ids, old @regions, @regions, @forbidden)
   true
-}
-
-// Whether the cell meets another region of its own label.
-fn Canvas.is_corner_link(self, cell: Cell) -> Bool {
-  require @ids.has(cell)
-  claim result or every at in 0..8 {
-    if @ids.get(around(cell, at)) is some(id) and id != @ids.at(cell) {
-      label_of(@regions, id) != label_of(@regions, @ids.at(cell))
-    }
-  }
-
-  [(-1, -1), (1, -1), (1, 1), (-1, 1)].any(((right, down)) => {
-    corner = Cell { x: cell.x + right, y: cell.y + down }
-    @label_at(corner) == @label_at(cell) and @ids.get(corner) != @ids.at(cell)
-  })
 }
 
 // Whether the spike is all that a painted cell has left of its own region.

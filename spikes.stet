@@ -69,6 +69,17 @@ pub inline fn spike_at(ids: Grid<RegionId>, cell: Cell) -> Spike? {
   none
 }
 
+// Whether a third region is at a corner of the spike's tip. The winner lies on both sides of that
+// corner and is all in one piece, so the two regions can't meet anywhere else.
+pub fn Spike.is_corner_link(self, ids: Grid<RegionId>) -> Bool {
+  proved require @is_in(ids)
+
+  [(-1, -1), (1, -1), (1, 1), (-1, 1)].any(((right, down)) => {
+    corner = Cell { x: @cell.x + right, y: @cell.y + down }
+    not corner.is_next_to(@stem) and ids.at(corner) != @winner
+  })
+}
+
 // The cells that `spike_at` finds, in reading order.
 pub fn find_cells(ids: Grid<RegionId>) -> List<Cell> {
   claim every cell in result { ids.has(cell) }

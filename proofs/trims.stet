@@ -41,6 +41,32 @@ proof fn trimming_keeps_contacts(before: Grid<RegionId>, after: Grid<RegionId>, 
   other_contacts_are_old(before, after, cell, owners)
 }
 
+// Whatever touched the spike is the winner's, or touches the stem too.
+proof fn trimming_opens_no_gap(before: Grid<RegionId>, after: Grid<RegionId>, spike: Spike) {
+  require spike.is_trimmed(before, after), not spike.is_corner_link(before)
+  claim opens_no_gap(before, after)
+
+  Spike { cell, stem, winner } = spike
+  loser = before.at(cell)
+  prove every other: Cell {
+    if other != cell and touch(cell, other) {
+      meet(after, loser, owner_of(before, other)) and meet(after, owner_of(before, other), loser)
+    }
+  } by {
+    cells_make_contact(after, stem, if before.at(other) == winner { cell } else { other })
+  }
+
+  prove every a: Cell {
+    every b: Cell {
+      if touch(a, b) and (before.has(a) or before.has(b)) and a != cell and b != cell {
+        meet(after, owner_of(before, a), owner_of(before, b))
+      }
+    }
+  } by {
+    cells_make_contact(after, a, b)
+  }
+}
+
 proof fn trimming_opens_no_border(before: Grid<RegionId>, after: Grid<RegionId>, spike: Spike) {
   require spike.is_trimmed(before, after)
   claim every first: Int {

@@ -143,11 +143,11 @@ test "a spike only stays for an area range if there's still no room for it at th
   expect held > 0
 }
 
-test "islands of one label stay linked at a corner, and those of two needn't" {
-  (rows, is_linked) = each(("~~~~/~.~~/~~.~/~~~~", true), ("~~~~/~.~~/~~T~/~~~~", false))
+test "islands stay linked at a corner, whether they have one label or two" {
+  rows = each("~~~~/~.~~/~~.~/~~~~", "~~~~/~.~~/~~T~/~~~~")
   maps = List.filled_by(20, seed => Maps(rows, 3, rough, seed).on)
-  expect maps.all(map => survey.contacts(map.region_ids.rows).has((1, 2))) == is_linked
-  expect maps.any(map => not spikes(map).is_empty()) == is_linked
+  expect maps.all(map => survey.contacts(map.region_ids.rows).has((1, 2)))
+  expect maps.any(map => not spikes(map).is_empty())
 }
 
 test "the lightest weight above 0 still wins its spikes" {
