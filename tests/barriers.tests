@@ -8,6 +8,7 @@ import ../survey
 type Rows = List<List<Char>>
 
 const wall = rows_of(".T......../........../##......../..~~~~~~~./........../.T........")
+const bank = rows_of("........../##......../TT~~~~~~~./..........")
 
 fn rows_of(text: Str) -> Rows { text.split('/').map(row => row.char_list()) }
 
@@ -47,4 +48,38 @@ test "only a few spikes stay to keep a corner shut" {
 test "trimming doesn't part a wall and a river that reach no side" {
   painted = rows_of("......../.##...../...~~~~./........")
   expect is_shut(enlarged(painted, 3, Options { trim_spikes: true }, each(0..40)))
+}
+
+test "a passage keeps a corner shut, though the regions on its two sides share an edge elsewhere" {
+  set_time_limit(120s)
+  (doublings, width_percent, way_around) = each((1, 25, 41), (2, 50, 81))
+  options = Options { ..on_foot(width_percent), trim_spikes: each(false, true) }
+  for seed in 0..1000 {
+    map = enlarged(bank, doublings, options, seed)
+    expect trip(map) >= way_around
+    expect is_shut(map)
+  }
+}
+
+test "a passage keeps a corner shut in each turn and mirror image" {
+  set_time_limit(120s)
+  var painted = copy bank
+  if each(false, true) { painted.reverse() }
+  if each(false, true) { painted = painted.map(row => row.reversed()) }
+  if each(false, true) {
+    painted = List.filled_by(painted[0].size, x => painted.map(row => row[x]))
+  }
+
+  for seed in 0..1000 { expect is_shut(enlarged(painted, 1, on_foot(25), seed)) }
+}
+
+test "a border between a passage's own labels still moves beside a barrier" {
+  map = enlarged(bank, 3, on_foot(25), each(0..40))
+  expect map[16..24].any(row => row[..16].has('.')) or map[24..].any(row => row.has('T'))
+}
+
+test "without a passage, a corner of four regions may still open" {
+  set_time_limit(120s)
+  maps = List.filled_by(1000, seed => enlarged(bank, 1, Options {}, seed))
+  expect maps.count(map => not is_shut(map)) == 439
 }
