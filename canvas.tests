@@ -5,7 +5,11 @@ import ./survey { Picture }
 
 const any_area = AreaRange { min_percent: 0, max_percent: Int.max_value() }
 
-fn doubled_canvas(rows: List<List<Int>>, range: AreaRange = any_area) -> Canvas {
+fn doubled_canvas(
+  rows: List<List<Int>>,
+  range: AreaRange = any_area,
+  travelers: List<Traveler> = [],
+) -> Canvas {
   painted = Grid.of_rows(rows)
   found = find(painted)
   areas = found.areas()
@@ -14,7 +18,7 @@ fn doubled_canvas(rows: List<List<Int>>, range: AreaRange = any_area) -> Canvas 
     RegionState(label, areas[id], range)
   })
 
-  var canvas = Canvas(found.ids, states, Set(), [])
+  var canvas = Canvas(found.ids, states, Set(), travelers)
   canvas.double()
   canvas
 }
@@ -57,6 +61,25 @@ test "no series of proposals changes the layout" (seed: u64) {
     canvas.scramble(300, edit rng)
     survey.expect_same_layout(before, canvas.picture())
   }
+}
+
+// Two obstacles meet at a corner, whose other two cells are ground of different labels.
+test "no series of proposals opens a traveler's barrier" (seed: u64) {
+  set_time_limit(120s)
+  var rng = random.new(seed)
+  var rows = List.filled_by(6, _ => List.filled_by(6, _ => {
+    if rng.chance(0.2) { rng.between(1, 4) } else { 0 }
+  }))
+
+  square = [(2, 2), (3, 2), (3, 3), (2, 3)]
+  turn = rng.below(4)
+  for at, (x, y) in square { rows[y][x] = [0, 2, 1, 3][(at + turn) % 4] }
+
+  usable = find(Grid.of_rows(rows)).first_cells.map(cell => rows[cell.y][cell.x] <= 1)
+  var canvas = doubled_canvas(rows, travelers: [Traveler { usable, width_percent: 100 }])
+  before = canvas.picture()
+  canvas.scramble(5000, edit rng)
+  survey.expect_same_barriers(before.labels, canvas.picture().labels, [0, 1])
 }
 
 test "a region doesn't shrink below its range" {

@@ -23,7 +23,7 @@ import ./places { never_gains, stays_in_place }
 import ./regions { area_of, ids_match_connections, max_cells }
 import ./travelers { Traveler }
 import ./trimming
-import ./ways { Ground, opens_no_way }
+import ./ways { Ground, keeps_barriers, opens_no_way }
 
 pub type AreaRange = area.AreaRange
 pub type Cell = grid.Cell

@@ -159,5 +159,7 @@ pub spec fn Enlarged.keeps_passage<Label: Key + Copy + Owned>(
     side: (scale * passage.width_percent + 99) / 100,
   }
 
-  ground.has_every_way() and opens_no_way(ground.painted, ground.ids, ground.usable)
+  ground.has_every_way()
+    and opens_no_way(ground.painted, ground.ids, ground.usable)
+    and keeps_barriers(ground.painted, ground.ids, ground.usable)
 }

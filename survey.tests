@@ -133,6 +133,15 @@ pub fn expect_same_layout(before: Picture, after: Picture) {
   expect sides(after.ids) == sides(before.ids)
 }
 
+// A gap in a barrier would either cut it in two, or join the ground inside it to that outside.
+// `ground` has the labels that a traveler can use.
+pub fn expect_same_barriers(before: [List<Int>], after: [List<Int>], ground: [Int]) {
+  was = before.map(row => row.map(label => if ground.has(label) { 0 } else { 1 }))
+  now = after.map(row => row.map(label => if ground.has(label) { 0 } else { 1 }))
+  expect region_counts(now, corners: true).get(1) == region_counts(was, corners: true).get(1)
+  expect region_counts(now, corners: false).get(0) == region_counts(was, corners: false).get(0)
+}
+
 // Each cell of `earlier` keeps one of its four children, and each child is in its parent's region
 // or in the one across an edge that it lies on.
 pub fn expect_next_stage(earlier: [List<u32>], later: [List<u32>]) {

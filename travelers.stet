@@ -4,7 +4,7 @@ import ./contacts { share_border }
 import ./grid { Cell, Grid }
 import ./regions { RegionId, max_cells }
 import ./spikes { Spike }
-import ./ways { Ground, is_direction, is_usable, opens_no_way, place_of }
+import ./ways { Ground, is_direction, is_usable, keeps_barriers, opens_no_way, place_of }
 
 pub type Percent = Int where 1 <= it <= 100
 
@@ -29,7 +29,9 @@ pub spec fn Traveler.is_suited_by(
 ) -> Bool {
   opaque
 
-  @ground(painted, ids, scale).has_every_way() and opens_no_way(painted, ids, @usable)
+  @ground(painted, ids, scale).has_every_way()
+    and opens_no_way(painted, ids, @usable)
+    and keeps_barriers(painted, ids, @usable)
 }
 
 pub spec fn Traveler.ground(

@@ -3,7 +3,7 @@
 
 part proofs/dead_ends, proofs/moving, proofs/scaling, proofs/stepping
 
-import ./contacts { Side, is_on_side, share_border }
+import ./contacts { Side, is_on_side, share_border, touch }
 import ./grid { Cell, Grid }
 import ./places { keeps_ground }
 import ./regions { RegionId }
@@ -22,6 +22,33 @@ pub spec fn opens_no_way(before: Grid<RegionId>, after: Grid<RegionId>, usable: 
       }
     }
   }
+}
+
+// A barrier is a whole group of unusable cells that are joined across edges or corners. Each one's
+// regions are still joined, since no set of them has come apart from the rest.
+pub spec fn keeps_barriers(before: Grid<RegionId>, after: Grid<RegionId>, usable: [Bool]) -> Bool {
+  opaque
+
+  every piece: List<RegionId> {
+    if stands_apart(after, usable, piece) { stands_apart(before, usable, piece) }
+  }
+}
+
+// No unusable region in `piece` meets an unusable one outside it, even at a corner.
+pub spec fn stands_apart(ids: Grid<RegionId>, usable: [Bool], piece: [RegionId]) -> Bool {
+  opaque
+
+  every a: Cell {
+    every b: Cell {
+      if is_blocked(ids, usable, a) and is_blocked(ids, usable, b) and touch(a, b) {
+        piece.has(ids.at(a)) == piece.has(ids.at(b))
+      }
+    }
+  }
+}
+
+pub spec fn is_blocked(ids: Grid<RegionId>, usable: [Bool], cell: Cell) -> Bool {
+  ids.has(cell) and not is_usable(usable, ids.at(cell))
 }
 
 // A map as one traveler sees it. Each painted cell has a block of `scale` by `scale` cells in

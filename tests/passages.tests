@@ -182,6 +182,16 @@ test "on any map, no new border opens between the regions of a passage" (seed: u
   }
 }
 
+test "on any map, each passage's barriers stay shut" (seed: u64, trim_spikes: Bool) {
+  set_time_limit(120s)
+  for drawn in [Trial(seed), Trial.with_corners(seed)] {
+    rows = Trial { ..drawn, options: Options { ..drawn.options, trim_spikes } }.run().labels.rows
+    for Passage { labels, .. } in drawn.options.passages {
+      survey.expect_same_barriers(drawn.painted.rows, rows, labels)
+    }
+  }
+}
+
 test "any map keeps its layout and its areas with passages" (seed: u64) {
   trial = Trial(seed)
   map = trial.run()
