@@ -24,6 +24,8 @@
 10. Trimming changes a cell only when it's a spike, and only to the label that makes it one.
 11. Trimming doesn't change which random numbers are drawn.
 12. Trimming never opens a gap between two regions that meet.
+13. My traveler never gets through a barrier that I painted, even one whose parts only meet at a
+    corner.
 
 ## Other rules
 - Only edges connect, so a river that's painted as a diagonal line is a chain of ponds. Each label's
@@ -32,6 +34,8 @@
   If they only meet at a corner, it's accepted, and they may still meet at that corner afterward.
 - Regions that didn't meet in the painting, even at a corner, never meet. A new border may open at a
   corner of four regions, unless their labels are kept apart or share a passage.
+- It's a barrier as a whole that stays joined. Two of its regions may part at a corner where a third
+  of its regions joins them.
 - A narrow connection is never closed, but it may thin to one fine cell unless it's in a passage.
 - Each painted cell keeps at least one fine cell of its own region, and a region spreads no further
   than the painted cells around it.

@@ -5,8 +5,8 @@ the same islands, lakes and narrow connections.
 
 It doubles the grid several times. After each doubling, cells along the borders may adopt a
 neighbor's label, according to your weights and random numbers. A change is refused if it would cut
-or join anything, bring forbidden labels together, take a region's area out of its range, or make a
-passage too narrow.
+or join anything, bring forbidden labels together, take a region's area out of its range, make a
+passage too narrow or open one of its barriers.
 
 ## Using it
 
@@ -85,6 +85,9 @@ always lies wholly on the map and on those labels, in any mix.
   So two parallel bridges both stay open. Stops aren't returned, and small nooks may be narrower.
 - **No new way opens.** Two regions whose labels are in one passage never come to share an edge
   unless they did in the painting. So a lake doesn't open to the sea if a passage has both.
+- **Every barrier stays shut.** A *barrier* is a whole group of painted cells whose labels aren't in
+  the passage, joined across edges or corners, in any mix of labels. Its regions stay joined in that
+  way, with no gap even of one fine cell.
 
 A label may be in several passages, as a ford is for carts and boats, and all of them hold. Repeated
 labels, those that the painting lacks, and the order of labels or passages have no effect.
@@ -98,6 +101,21 @@ changes is the look of things that are painted one cell wide:
 | Up to 50% | It bends more gently. |
 | Above 50% | It's nearly straight, and an island of one cell is squarish. |
 | 100% | Its shores can hardly move inward, so they look ruled where the other side is heavier, or is a narrow way at 100% too. |
+
+## Keeping a corner shut
+
+Without a passage, a corner where four regions meet may open. On the left, the land and the forest
+push between the wall and the river in 44% of seeds, at the first doubling alone.
+
+    May open    Stays shut
+    .......     .......
+    ##.....     ###....
+    TT~~~~.     TT~~~~.
+    .......     .......
+
+To keep it shut, paint the wall and the river so that they share an edge, as on the right. Or add a
+passage that has the labels on both sides of the barrier, here `.` and `T`, and neither of its own.
+Any width will do, and 1% changes the look least.
 
 ## Trimming spikes
 
@@ -173,9 +191,10 @@ And for every map that it returns:
   which the traveler can reach its neighbors' stops and its sides of the map. All the way, the
   traveler overlaps the block that it's leaving or the one that it's going to.
 - Two regions of one passage share an edge only if they did in the painting.
+- The regions of each barrier of each passage are still joined, across edges or corners.
 
-That last rule is all that's proved of "no new way opens". It doesn't rule out a shortcut between
-two parts of one region.
+Those last two are what's proved of "no new way opens". A gap would either cut a barrier in two, or
+open a ring and let its inside share an edge with its outside. That step of geometry isn't proved.
 
 The trimming step is proved to change a cell only when it's a spike, and only to the label that
 makes it one. Two regions that meet before it, even only at a corner, still meet after it
@@ -193,6 +212,7 @@ own calls of a Grid's or a Cell's methods aren't covered: `at` panics for a cell
 
 - That borders do move, and what roughness and weights do to them. A map that was only scaled up
   would meet every claim. The tests of outlines use ranges that are at least as wide as the default.
+- That the trip around a barrier stays long, on two paintings.
 - How passages look, and that their order, repeated labels and absent labels have no effect.
 - That trimming starts from the map that the option off gives, and leaves the generator the same.
 - That trimming leaves no spike but those that a rule needs. For a traveler of one fine cell the

@@ -3,7 +3,12 @@
 
 must only panic explicitly
 
-part proofs/adopting, proofs/doubling, proofs/meeting, proofs/traveling, proofs/trims
+part proofs/adopting
+part proofs/barriers
+part proofs/doubling
+part proofs/meeting
+part proofs/traveling
+part proofs/trims
 
 import ./area { AreaRange, is_within }
 import ./contacts {
@@ -23,7 +28,7 @@ import ./ring {
 }
 import ./spikes { Spike }
 import ./travelers { Scale, Traveler, home_of }
-import ./ways
+import ./ways { is_blocked, is_usable, keeps_barriers, stands_apart }
 
 // The caller's labels are numbered from 0.
 pub type LabelId = Size
@@ -283,7 +288,7 @@ pub inline fn Canvas.try_adopt(edit self, cell: Cell, neighbor: Cell) -> Bool {
     before, @ids, @regions, cell, neighbor, surroundings, @forbidden,
   )
   prove every traveler in @travelers { traveler.is_suited_by(@painted, @ids, @scale) } by {
-    adopting_suits_traveler(traveler, @painted, before, @ids, @scale, cell)
+    adopting_suits_traveler(traveler, @painted, before, @ids, @scale, cell, neighbor)
   }
 
   @regions[loser] = shrunk

@@ -15,6 +15,19 @@ pub fn Cell.neighbors(self) -> [Cell; 4] {
   ]
 }
 
+// The four cells that share only a corner with this one. Some may be outside the grid.
+pub fn corners_of(cell: Cell) -> [Cell; 4] {
+  require Int.min_value() < cell.x < Int.max_value(), Int.min_value() < cell.y < Int.max_value()
+
+  Cell { x, y } = cell
+  [
+    Cell { x: x - 1, y: y - 1 },
+    Cell { x: x + 1, y: y - 1 },
+    Cell { x: x + 1, y: y + 1 },
+    Cell { x: x - 1, y: y + 1 },
+  ]
+}
+
 // Whether two cells share an edge.
 pub fn Cell.is_next_to(self, other: Cell) -> Bool {
   claim result

@@ -51,7 +51,8 @@ pub data Options<Label: Key + Copy + Owned> {
 }
 
 // The ground that one kind of traveler can use. The traveler is a square, which fits through every
-// way that was painted on these labels, and gets no new way between their regions.
+// way that was painted on these labels, and gets no new way between their regions. Other labels are
+// its barriers, which stay shut even where they only meet at a corner.
 pub data Passage<Label: Key + Copy + Owned> {
   labels: List<Label>,
   // The square's side, from 1 to 100 percent of a painted cell's. It's rounded up to fine cells.

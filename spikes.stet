@@ -1,6 +1,6 @@
 // Finds the single cells that poke out of a border.
 
-import ./grid { Cell, Grid }
+import ./grid { Cell, Grid, corners_of }
 import ./regions { RegionId }
 
 // A cell that's joined to its region by the neighbor `stem`, and has the region `winner` across its
@@ -72,12 +72,9 @@ pub inline fn spike_at(ids: Grid<RegionId>, cell: Cell) -> Spike? {
 // Whether a third region is at a corner of the spike's tip. The winner lies on both sides of that
 // corner and is all in one piece, so the two regions can't meet anywhere else.
 pub fn Spike.is_corner_link(self, ids: Grid<RegionId>) -> Bool {
-  proved require @is_in(ids)
+  require ids.has(@cell)
 
-  [(-1, -1), (1, -1), (1, 1), (-1, 1)].any(((right, down)) => {
-    corner = Cell { x: @cell.x + right, y: @cell.y + down }
-    not corner.is_next_to(@stem) and ids.at(corner) != @winner
-  })
+  corners_of(@cell).any(corner => not corner.is_next_to(@stem) and ids.get(corner) != @winner)
 }
 
 // The cells that `spike_at` finds, in reading order.

@@ -1,7 +1,7 @@
 // Decides whether a cell can change its region without changing where a traveler can go.
 
 import ./contacts { share_border }
-import ./grid { Cell, Grid }
+import ./grid { Cell, Grid, corners_of }
 import ./regions { RegionId, max_cells }
 import ./spikes { Spike }
 import ./ways { Ground, is_direction, is_usable, keeps_barriers, opens_no_way, place_of }
@@ -55,7 +55,9 @@ pub fn Traveler.allows(
   require ids.has(cell)
   claim if result { @can_accept(painted, ids, scale, cell, winner) }
 
-  not @gains_way(ids, cell, winner) and not @may_lose_way(painted, ids, scale, cell, winner)
+  not @gains_way(ids, cell, winner)
+    and not @opens_corner(ids, cell, winner)
+    and not @may_lose_way(painted, ids, scale, cell, winner)
 }
 
 // What `allows` finds out.
@@ -69,7 +71,9 @@ pub spec fn Traveler.can_accept(
 ) -> Bool {
   opaque
 
-  borders_neighbors(ids, @usable, cell, winner)
+  ids.has(cell)
+    and borders_neighbors(ids, @usable, cell, winner)
+    and not @opens_corner(ids, cell, winner)
     and (is_usable(@usable, winner) or @ground(painted, ids, scale).can_spare(cell))
 }
 
@@ -126,6 +130,22 @@ fn border_near(ids: Grid<RegionId>, center: Cell, first: RegionId, second: Regio
   }
 
   false
+}
+
+// Whether giving the cell to `winner` would open a barrier where it's only joined at a corner. Its
+// other joints need no check, since regions that share an edge always go on doing so.
+//
+//     # .    the cell is the #
+//     T ~
+fn Traveler.opens_corner(self, ids: Grid<RegionId>, cell: Cell, winner: RegionId) -> Bool {
+  require ids.has(cell)
+
+  if @can_stand(ids, cell) or not @can_use(winner) { return false }
+  corners_of(cell).any(corner => {
+    not @can_stand(ids, corner)
+      and @can_stand(ids, Cell { x: corner.x, y: cell.y })
+      and @can_stand(ids, Cell { x: cell.x, y: corner.y })
+  })
 }
 
 // Whether giving the cell to `winner` could close one of the traveler's ways.

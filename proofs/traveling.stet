@@ -43,6 +43,9 @@ proof fn doubling_suits_traveler(
   claim traveler.is_suited_by(painted, after, 2 * scale)
 
   doubling_opens_no_border(before, after)
+  doubling_keeps_contacts(before, after)
+  no_gap_keeps_barriers(before, after, traveler.usable)
+  barriers_carry_over(painted, before, after, traveler.usable)
   ways.doubling_keeps_ways(
     traveler.ground(painted, before, scale),
     traveler.ground(painted, after, 2 * scale),
@@ -56,12 +59,16 @@ proof fn adopting_suits_traveler(
   after: Grid<RegionId>,
   scale: Scale,
   center: Cell,
+  neighbor: Cell,
 ) {
   require traveler.is_suited_by(painted, before, scale)
-  require differs_only_at(before, after, center), before.has(center)
+  require differs_only_at(before, after, center), after.links(center, neighbor)
+  require keeps_borders(before, after)
   require traveler.can_accept(painted, before, scale, center, after.at(center))
   claim traveler.is_suited_by(painted, after, scale)
 
+  adopting_keeps_barriers(before, after, traveler.usable, center, neighbor)
+  barriers_carry_over(painted, before, after, traveler.usable)
   ways.sparing_keeps_ways(
     traveler.ground(painted, before, scale),
     traveler.ground(painted, after, scale),

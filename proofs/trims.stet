@@ -98,10 +98,12 @@ proof fn trimming_suits_traveler(
 ) {
   require traveler.is_suited_by(painted, before, scale), spike.is_trimmed(before, after)
   require traveler.can_accept_trim(painted, before, scale, spike)
-  require keeps_ground(painted, after, scale)
+  require keeps_ground(painted, after, scale), opens_no_gap(before, after)
   claim traveler.is_suited_by(painted, after, scale)
 
   trimming_opens_no_border(before, after, spike)
+  no_gap_keeps_barriers(before, after, traveler.usable)
+  barriers_carry_over(painted, before, after, traveler.usable)
   (earlier, later) =
     (traveler.ground(painted, before, scale), traveler.ground(painted, after, scale))
   if earlier.can_spare_dead_end(spike.cell, spike.stem) {
