@@ -1,14 +1,5 @@
 # Notes
 
-## Open questions
-- Should trimming remove a spike even if that breaks another rule? The ticket only excepts a weight
-  of 0, but a spike can be an island's last cell, lie between two lakes, take an area out of its
-  range or be a traveler's only stop. For now those rules win, and the spike stays.
-- The same goes for a spike that's the last of its region in its painted cell, or that meets another
-  region of its label at a corner. Both are promised of every map, so for now these stay too.
-- A spike counts as a traveler's only stop by README.md's proved promise, that the square overlaps
-  one of a way's two blocks. The looser rule below, of the blocks around them, would free some.
-
 ## Rules that always hold
 1. No island, lake or narrow connection is cut, joined to another or lost: each label has the same
    number of regions at every scale.
@@ -49,8 +40,8 @@
 - A label that's kept apart from itself is refused, since a doubled cell touches its own label.
 - A passage's traveler is a square whose side is its percentage of a block's, rounded up. Each
   painted cell of its labels has a stop that overlaps its block. The square can move between the
-  stops of cells that share an edge, and from a stop to its cell's sides of the map, within the
-  blocks around those cells.
+  stops of cells that share an edge, and from a stop to its cell's sides of the map. All along a
+  way, it overlaps one of the way's two blocks, or the cell's own block on a way to a side.
 - Every passage holds, at any weights, roughness and doublings, even where several share a label.
 - A passage is refused only if its width is outside 1 to 100, or it has no labels. Repeated labels,
   those that the painting lacks, and the order of labels or passages have no effect.
@@ -59,6 +50,8 @@
 - Trimming is off by default. It happens once, after the last doubling, to the map that the call
   gives without it, and never causes a refusal. It goes on, in a fixed order, until each spike
   that's left would give a cell to a label of weight 0 or break another rule here.
+- Every other rule outranks trimming, including those for a painted cell's last fine cell, a link at
+  a corner and a traveler's only stop. The result doesn't list the spikes that are left.
 - Other weights, roughness and each doubling's share of a range play no part in trimming.
 - With no doublings nothing is trimmed, since each painted cell keeps its one fine cell.
 - A call that fails draws no random numbers.

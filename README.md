@@ -81,8 +81,9 @@ always lies wholly on the map and on those labels, in any mix.
 
 - **Every painted way stays open.** Each painted cell of those labels has a *stop*, a place for the
   square that overlaps its block. From there it can move to the stop of each such cell that shares
-  an edge, and to each side of the map that the cell is on, without leaving the blocks around them.
-  So two parallel bridges both stay open. Stops aren't returned, and small nooks may be narrower.
+  an edge, and to each side of the map that the cell is on, always overlapping the block that it's
+  leaving or the one that it's going to. So two parallel bridges both stay open. Stops aren't
+  returned, and small nooks may be narrower.
 - **No new way opens.** Two regions whose labels are in one passage never come to share an edge
   unless they did in the painting. So a lake doesn't open to the sea if a passage has both.
 - **Every barrier stays shut.** A *barrier* is a whole group of painted cells whose labels aren't in
@@ -135,7 +136,7 @@ It happens once, after the last doubling, to the map that you'd get with the opt
 ids and areas describe the trimmed map. It draws no random numbers, never causes a refusal, and
 doesn't look at roughness or at weights other than 0.
 
-Every other promise still holds, so **a few spikes may be left**:
+Every other promise still holds, so **a few spikes may be left**. The result doesn't list them.
 
 | A spike stays if | To have fewer of those |
 |-|-|

@@ -88,11 +88,12 @@ fn Square.stops(self, ground: [List<Bool>], x: Int, y: Int) -> Set<Stop> {
   }
 
   for (dx, dy) in [(-1, 0), (0, -1), (1, 0), (0, 1)] {
+    // Anywhere in this window, the square overlaps one of the way's two blocks.
     zones = @zones(Window {
-      left: (min(x, x + dx) - 1) * scale,
-      top: (min(y, y + dy) - 1) * scale,
-      right: (max(x, x + dx) + 2) * scale,
-      bottom: (max(y, y + dy) + 2) * scale,
+      left: min(x, x + dx) * scale - @side + 1,
+      top: min(y, y + dy) * scale - @side + 1,
+      right: (max(x, x + dx) + 1) * scale + @side - 1,
+      bottom: (max(y, y + dy) + 1) * scale + @side - 1,
     })
 
     beyond = ground.get(y + dy)?.get(x + dx)
@@ -151,11 +152,12 @@ fn has_ways(painted: Str, fine: Str, side: Int) -> Bool {
 fn rows_of(text: Str) -> List<List<Char>> { text.split('/').map(row => row.char_list()) }
 
 test has_ways {
-  "..", "..../....", 2            => true
-  "..", ".~../....", 1            => true
-  "..", "..~.../....../...~..", 2 => false  // The way is pinched.
-  ".", "~.../~.../..../~...", 2   => false  // The left side can't be reached.
+  "..", "..../....", 2              => true
+  "..", ".~../....", 1              => true
+  "..", "..~.../....../...~..", 2   => false  // The way is pinched.
+  ".", "~.../~.../..../~...", 2     => false  // The left side can't be reached.
   "~~~/~.~/~~~", "~~~~~~/~..~~~/~..~~~/~~~~~~/~~~~~~/~~~~~~", 2 => true
   "~~~/~.~/~~~", "..~~~~/...~~~/~~.~~~/~~~~~~/~~~~~~/~~~~~~", 2 => false  // There's no stop.
-  "...", "..~.../...~..", 1       => false  // Each way is open, but not from one stop.
+  "...", "..~.../...~..", 1         => false  // Each way is open, but not from one stop.
+  "../~~", ".~../.~../..../~~~~", 1 => false  // The way goes round by other blocks.
 }
