@@ -56,7 +56,15 @@ across edges, so paint a river or a bridge with cells that share edges, and not 
 | `trim_spikes` | off | Whether to trim the single cells that poke out of a border. See below. |
 
 A border only moves if one side may shrink and the other may grow, so leave room on both sides of
-100%. A weight of 0 leaves small regions squarish, and a weight of 0.25 looks more natural.
+100%. A weight of 0 is for a label that must never gain a cell, and it has two limits:
+
+- **Regions can stay square.** Small ones do, and with a narrow range so do large ones. With water
+  at weight 0 and areas of 95% to 105%, a 10 by 6 island keeps 72% to 76% of its painted outline
+  after 4 doublings. Give the water a weight of 0.25, and it keeps 4% to 15%. If the weight has to
+  be 0, widen the range.
+- **It isn't the weakest weight.** At 4 doublings, an island of one cell in a sea of 3 by 3 averages
+  97% of its area at weight 0, 75% at 0.25, and 84% at 1. For a label to give way, use a small
+  weight above 0.
 
 | In the result | Meaning |
 |-|-|
@@ -108,11 +116,11 @@ changes is the look of things that are painted one cell wide:
 Without a passage, a corner where four regions meet may open. On the left, the land and the forest
 push between the wall and the river in 44% of seeds, at the first doubling alone.
 
-    May open    Stays shut
-    .......     .......
-    ##.....     ###....
-    TT~~~~.     TT~~~~.
-    .......     .......
+    May open      Stays shut
+    ..........    ..........
+    ##........    ###.......
+    TT~~~~~~~.    TT~~~~~~~.
+    ..........    ..........
 
 To keep it shut, paint the wall and the river so that they share an edge, as on the right. Or add a
 passage that has the labels on both sides of the barrier, here `.` and `T`, and neither of its own.

@@ -305,6 +305,39 @@ test "on any map, a label of weight 0 gains no cell at any doubling" (seed: u64)
   }
 }
 
+// README.md gives the figures in the next two tests.
+test "a weight of 0 with a narrow range leaves a large island mostly square" {
+  set_time_limit(120s)
+  (water, least, most) = each((0.0, 72, 76), (0.25, 4, 15))
+  sea = "~~~~~~~~~~~~~~\n".repeat(2)
+  text = sea + "~~..........~~\n".repeat(6) + sea
+  area = AreaRange { min_percent: 95, max_percent: 105 }
+  rows = enlarge_text(text, 4, Options { ..weighted(water, 1.0), area }, each(0..40)).labels.rows
+
+  // The painted outline has 512 fine edges.
+  var kept = 0
+  for (outside, inside) in [(31, 32), (192, 191)] {
+    kept += rows[32..128].count(row => row[outside] == '~' and row[inside] == '.')
+  }
+
+  for (outside, inside) in [(31, 32), (128, 127)] {
+    for x in 32..192 {
+      if rows[outside][x] == '~' and rows[inside][x] == '.' { kept += 1 }
+    }
+  }
+
+  expect least <= (100 * kept + 256) / 512 <= most
+}
+
+test "a small island keeps more ground at weight 0 than at 1, and less at 0.25" {
+  set_time_limit(120s)
+  (land, percent) = each((0.0, 97.0), (0.25, 75.0), (1.0, 84.0))
+  options = weighted(1.0, land)
+  maps = List.filled_by(200, seed => enlarge_text("~~~\n~.~\n~~~", 4, options, seed))
+  mean = F64(maps.sum(map => map.regions[1].area)) / 200.0
+  expect (100.0 * mean / 256.0).round() == percent
+}
+
 test "a coast doesn't stay straight, however hard one side pushes" {
   area = AreaRange { min_percent: 0, max_percent: 200 }
   map = enlarge_text(coast, 4, Options { ..weighted(each(0.0, 1e-6), 1.0), area })
