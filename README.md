@@ -175,7 +175,8 @@ with its spikes trimmed, the island takes only a little longer.
 These hold for every call of `enlarge`, whatever the painting, the options, the number of doublings
 and the random numbers. Its claims in labelmap.stet have their exact wording.
 
-- A call always ends, and never panics. Running out of memory isn't covered.
+- A call always ends, and never panics. Running out of memory isn't covered, and an importer still
+  can't say `must not panic` (see below).
 - It's refused exactly if an argument is out of range, a passage has no labels, a label is kept
   apart from itself, labels that are kept apart already share an edge, or the result would have 2^32
   cells or more. The error names a fault that the call really has, and no random numbers were drawn.
@@ -217,6 +218,10 @@ again for your type of label, which can take half a minute the first time.
 which prove that none can fail in a call of `enlarge`, `parse`, `to_text` or `Grid.of_rows`. Your
 own calls of a Grid's or a Cell's methods aren't covered: `at` panics for a cell off the grid.
 
+**An importer that says `must not panic` can't be released** if it enlarges a map. The release
+reports that `enlarge` may panic, because of guards that only the claims rule out. Say
+`must only panic explicitly` instead, which proves your own code's guards and can be released.
+
 ## What's only tested
 
 - That borders do move, and what roughness and weights do to them. A map that was only scaled up
@@ -235,7 +240,8 @@ own calls of a Grid's or a Cell's methods aren't covered: `at` panics for a cell
   regions meet at corners.
 - That `painted_cell` is a region's first cell.
 - What `parse`, `to_text` and `Grid.get` return, and the demo.
-- That a program with its own type of label can import the package and be released.
+- That a program with its own type of label can import the package and be released, under
+  `must only panic explicitly`.
 
 Generated paintings are up to 6 by 6. The layout and the stages are also tried on ten fixed ones,
 which are up to 200 cells long or are doubled up to six times. Passages are also checked by a slow

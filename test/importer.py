@@ -1,5 +1,6 @@
 #!/usr/bin/env python3
-"""Releases a program that imports the package, with a label type of its own.
+"""Releases a program that imports the package, with a label type of its own and the `must` line
+that README.md recommends.
 
 An importer proves some of the package again, without proofs/found, so its release can fail even
 though everything is proved here.
@@ -9,6 +10,8 @@ import tempfile
 from pathlib import Path
 
 PROGRAM = """\
+must only panic explicitly
+
 import local/labelmap { Grid, Options, Passage }
 import random
 
