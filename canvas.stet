@@ -327,7 +327,6 @@ pub fn Canvas.try_trim(edit self, spike: Spike) -> Bool {
 
   spec before = @ids
   @ids.set(cell, winner)
-  prove spike.is_trimmed(before, @ids)
   proof trimming_keeps_regions(before, @ids, @regions, spike, @forbidden)
   proof trimming_keeps_contacts(before, @ids, spike)
   proof trimming_opens_no_gap(before, @ids, spike)

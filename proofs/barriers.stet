@@ -41,7 +41,6 @@ proof fn no_gap_keeps_barriers(before: Grid<RegionId>, after: Grid<RegionId>, us
       }
     } by {
       cells_make_contact(before, a, b)
-      meeting_joins(after, usable, piece, before.at(a), before.at(b))
     }
   }
 }
@@ -76,7 +75,6 @@ proof fn adopting_keeps_barriers(
           piece.has(before.at(center)) == piece.has(before.at(other))
         }
       } by {
-        cells_make_contact(before, center, other)
         meeting_joins(after, usable, piece, before.at(center), before.at(other))
       }
 

@@ -45,7 +45,6 @@ proof fn doubling_suits_traveler(
   doubling_opens_no_border(before, after)
   doubling_keeps_contacts(before, after)
   no_gap_keeps_barriers(before, after, traveler.usable)
-  barriers_carry_over(painted, before, after, traveler.usable)
   ways.doubling_keeps_ways(
     traveler.ground(painted, before, scale),
     traveler.ground(painted, after, 2 * scale),

@@ -52,18 +52,6 @@ proof fn trimming_opens_no_gap(before: Grid<RegionId>, after: Grid<RegionId>, sp
     if other != cell and touch(cell, other) {
       meet(after, loser, owner_of(before, other)) and meet(after, owner_of(before, other), loser)
     }
-  } by {
-    cells_make_contact(after, stem, if before.at(other) == winner { cell } else { other })
-  }
-
-  prove every a: Cell {
-    every b: Cell {
-      if touch(a, b) and (before.has(a) or before.has(b)) and a != cell and b != cell {
-        meet(after, owner_of(before, a), owner_of(before, b))
-      }
-    }
-  } by {
-    cells_make_contact(after, a, b)
   }
 }
 
@@ -73,16 +61,6 @@ proof fn trimming_opens_no_border(before: Grid<RegionId>, after: Grid<RegionId>,
     every second: Int {
       if first != second and share_border(after, first, second) {
         share_border(before, first, second)
-      }
-    }
-  }
-
-  prove every a: Cell {
-    every b: Cell {
-      if a.is_next_to(b)
-          and (after.has(a) or after.has(b))
-          and owner_of(after, a) != owner_of(after, b) {
-        share_border(before, owner_of(after, a), owner_of(after, b))
       }
     }
   }
@@ -103,7 +81,6 @@ proof fn trimming_suits_traveler(
 
   trimming_opens_no_border(before, after, spike)
   no_gap_keeps_barriers(before, after, traveler.usable)
-  barriers_carry_over(painted, before, after, traveler.usable)
   (earlier, later) =
     (traveler.ground(painted, before, scale), traveler.ground(painted, after, scale))
   if earlier.can_spare_dead_end(spike.cell, spike.stem) {
