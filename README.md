@@ -203,8 +203,9 @@ And for every map that it returns:
 - Two regions of one passage share an edge only if they did in the painting.
 - The regions of each barrier of each passage are still joined, across edges or corners.
 
-Those last two are what's proved of "no new way opens". A gap would either cut a barrier in two, or
-open a ring and let its inside share an edge with its outside. That step of geometry isn't proved.
+A way through a barrier would cut it in two, take it off a side of the map, or let the inside of a
+ring share an edge with its outside. Those three are ruled out above. That there's no other way
+through is a step of geometry which isn't proved.
 
 The trimming step is proved to change a cell only when it's a spike, and only to the label that
 makes it one. Two regions that meet before it, even only at a corner, still meet after it
@@ -225,7 +226,8 @@ reports that `enlarge` may panic, because of guards that only the claims rule ou
 ## What's only tested
 
 - That borders do move, and what roughness and weights do to them. A map that was only scaled up
-  would meet every claim. The tests of outlines use ranges that are at least as wide as the default.
+  would meet every claim. Apart from the 10 by 6 island above, the tests of outlines use ranges that
+  are at least as wide as the default.
 - That the trip around a barrier stays long, on two paintings.
 - How passages look, and that their order, repeated labels and absent labels have no effect.
 - That trimming starts from the map that the option off gives, and leaves the generator the same.
@@ -245,6 +247,7 @@ reports that `enlarge` may panic, because of guards that only the claims rule ou
 
 Generated paintings are up to 6 by 6. The layout and the stages are also tried on ten fixed ones,
 which are up to 200 cells long or are doubled up to six times. Passages are also checked by a slow
-search for their stops, on generated paintings and on sixteen larger maps.
+search for their stops, on generated paintings and on sixteen larger maps. Their barriers are
+counted on generated paintings, and after thousands of changes that are proposed blindly.
 Trimming is checked on generated paintings by a slow model, which replays each trim and tries each
 spike that's left. With passages, it tries those spikes on eight fixed paintings.
