@@ -36,3 +36,17 @@ test "a grid reads back as it was written" (seed: u64) {
   grid = Grid.of_rows(survey.random_map(edit rng)).map(number => labels[number])
   expect parse(to_text(grid)) == grid
 }
+
+test "each code point is a cell, even a lone CR or a part of an emoji" {
+  expect parse("ab\rcd").rows == [['a', 'b', '\r', 'c', 'd']]
+  expect parse("\u{26f0}\u{fe0f}").rows == [['\u{26f0}', '\u{fe0f}']]
+}
+
+fn refusal(text: Str) -> Text? {
+  _ = parse(text) catch error { return "{error}" }
+  none
+}
+
+test "a blank line is a row of the wrong length" {
+  expect refusal("ab\n\ncd") == "the row at y = 1 isn't the same length as the top row"
+}

@@ -10,6 +10,14 @@ from pathlib import Path
 # For each roughness, the CRC-32 of the map that the demo's seed gave before there were passages.
 CHECKSUMS = {"0": 0x31E85050, "0.5": 0x42E8359C, "1": 0x9DB372C1}
 
+# For each set of flags, the CRC-32 of the demo's own island at 4 doublings.
+FLAG_CHECKSUMS = {
+    "--passage 25": 0xF6E622BC,
+    "--trim-spikes": 0xEB496396,
+    "--passage 25 --trim-spikes": 0xB3648879,
+    "--passage 1 --trim-spikes": 0x222C4D8B,
+}
+
 
 def region_counts(rows):
     unseen = {(x, y): label for y, row in enumerate(rows) for x, label in enumerate(row)}
@@ -51,6 +59,10 @@ with tempfile.TemporaryDirectory() as folder:
         assert (len(rows[0]), len(rows)) == (1024, 640)
         assert region_counts(rows) == painted, f"the regions changed at roughness {roughness}"
         assert rows[0::2] != rows[1::2], f"the last doubling moved nothing at roughness {roughness}"
+
+    for flags, checksum in FLAG_CHECKSUMS.items():
+        printed = subprocess.check_output([demo, "--doublings", "4", *flags.split()])
+        assert zlib.crc32(printed) == checksum, f"the seed's map changed with {flags}"
 
     # This takes under half a second. The limit leaves room for a busy machine.
     command = [demo, "--doublings", "8", "--passage", "25"]

@@ -1,4 +1,4 @@
-// These tests see barriers as a user does. In each painting, a wall and a river meet at a corner.
+// These tests see barriers as a user does. In each painting, a wall meets a river.
 
 import labelmap { AreaRange, Options, Passage }
 import random
@@ -82,4 +82,13 @@ test "without a passage, a corner of four regions may still open" {
   set_time_limit(120s)
   maps = List.filled_by(1000, seed => enlarged(bank, 1, Options {}, seed))
   expect maps.count(map => not is_shut(map)) == 439
+}
+
+// README.md shows this painting as the way to keep a corner shut.
+test "a wall and a river that share an edge stay shut without a passage" {
+  set_time_limit(120s)
+  painted = rows_of("........../###......./TT~~~~~~~./..........")
+  map = enlarged(painted, 1, Options { trim_spikes: each(false, true) }, each(0..200))
+  expect survey.borders(map).has(('#', '~'))
+  expect trip(map) >= 41
 }

@@ -1,6 +1,6 @@
 // These tests see the package as a user does.
 
-import labelmap { AreaRange, Cell, Enlarged, Grid, Options, Region }
+import labelmap { AreaRange, Cell, Enlarged, Grid, Options, Passage, Region }
 import random
 
 import ../survey { Picture }
@@ -480,4 +480,38 @@ test "options for labels that aren't on the map change nothing" {
   }
 
   expect enlarge_text(island, 2, options) == enlarge_text(island, 2)
+}
+
+test "if no region may shrink, or none may grow, the painting is only scaled up" {
+  text = "~~~~\n~.T~\n~~~~"
+  stuck = each(
+    Options<Char> { area: AreaRange { min_percent: 100, max_percent: 200 } },
+    Options<Char> { area: AreaRange { min_percent: 50, max_percent: 100 } },
+    Options<Char> { weights: Map.of_pairs([('~', 0.0), ('.', 0.0), ('T', 0.0)]) },
+  )
+
+  map = enlarge_text(text, 3, Options { ..stuck, trim_spikes: each(false, true) }, each(0..40))
+  expect map.labels == labelmap.parse(text).doubled().doubled().doubled()
+}
+
+test "labels that are kept apart still meet at their corner" {
+  options = Options<Char> { keep_apart: [('~', '^')], trim_spikes: each(false, true) }
+  rows = enlarge_text("~.\n.^", 4, options, each(0..40)).labels.rows
+  expect not survey.borders(rows).has(('~', '^'))
+  expect survey.contacts(rows).has(('~', '^'))
+}
+
+fn refusal(text: Str, doublings: Int, options: Options<Char>) -> Text? {
+  _ = enlarge_text(text, doublings, options) catch error { return "{error}" }
+  none
+}
+
+test "a refusal says what's wrong" {
+  expect refusal("..~\n..^", 1, Options { keep_apart: [('~', '^')] })
+    == "the painted cells (2, 0) and (2, 1) share an edge, but their labels are to be kept apart"
+  expect refusal("~", 16, Options {}) == "the enlarged map would have more than 4,294,967,295 cells"
+  expect refusal("~", 1, Options { area: AreaRange { min_percent: 0, max_percent: 99 } })
+    == "an area range of 0% to 99% is negative or leaves out 100%"
+  expect refusal("~", 1, Options { passages: [Passage { labels: ['~'], width_percent: 0 }] })
+    == "a passage's width of 0% isn't between 1% and 100%"
 }

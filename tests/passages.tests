@@ -250,3 +250,17 @@ test "the order of passages doesn't decide which fault is reported" (seed: u64) 
   rng.shuffle(edit passages)
   expect enlarge_text(bridge, 0, Options { passages }, 1) fails :passage_without_labels
 }
+
+test "a seed's areas don't change for a road of weight 0, trimmed or not" {
+  trim_spikes = each(false, true)
+  options = Options {
+    weights: Map.of_pairs([('=', 0.0), ('~', 2.0)]),
+    area: AreaRange { min_percent: 50, max_percent: 150 },
+    passages: [passage(".=T", 25)],
+    trim_spikes,
+  }
+
+  map = enlarge_text("..~~~TT/..===TT/..~~~TT", 4, options, 0)
+  expected = if trim_spikes { [1463, 1106, 1420, 455, 932] } else { [1463, 1101, 1418, 461, 933] }
+  expect map.regions.map(region => region.area) == expected
+}
