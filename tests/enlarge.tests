@@ -3,29 +3,8 @@
 import labelmap { AreaRange, Cell, Enlarged, Grid, Options, Passage, Region }
 import random
 
-import ../survey { Picture }
-
-const island = """
-  ~~~~~~~~
-  ~...~TT~
-  ~.~..TT~
-  ~...~~~~
-  ~~~~~~.~
-  """
-
-fn enlarge_text(
-  text: Str,
-  doublings: Int,
-  options: Options<Char> = Options {},
-  seed: Int = 1,
-) -> Enlarged<Char> {
-  var rng = random.new(seed)
-  labelmap.enlarge(labelmap.parse(text), doublings, edit rng, options)
-}
-
-fn picture(map: Enlarged<Int>) -> Picture {
-  Picture { labels: map.labels.rows, ids: map.region_ids.rows }
-}
+import ../survey
+import ./helpers { coast, enlarge_text, expect_painted_layout, island, painting, passage, weighted }
 
 fn random_range(edit rng: random.Rng) -> AreaRange {
   AreaRange { min_percent: rng.between(0, 100), max_percent: rng.between(100, 200) }
@@ -64,8 +43,7 @@ test "any map keeps its layout and its areas at every scale" (seed: u64) {
   map = labelmap.enlarge(painted, doublings, edit rng, options)
 
   expect (map.labels.width, map.labels.height) == (painted.width * scale, painted.height * scale)
-  before = Picture { labels: painted.rows, ids: map.painted_region_ids.rows }
-  survey.expect_same_layout(before, picture(map))
+  expect_painted_layout(painted, map)
   expect map.regions.size == survey.region_counts(painted.rows, corners: false).values().sum()
 
   for id, region in map.regions {
@@ -90,7 +68,8 @@ test "the layout is kept on wide maps, on thin ones and through many doublings" 
   rows = List.filled_by(height, _ => List.filled_by(width, _ => rng.below(label_count)))
   maps = stages(Grid.of_rows(rows), doublings, rng.next(), random_options(edit rng))
 
-  survey.expect_same_layout(picture(maps[0]), picture(maps[doublings]))
+  expect maps[0].region_ids == maps[doublings].painted_region_ids
+  expect_painted_layout(maps[0].labels, maps[doublings])
   survey.expect_next_stage(maps[doublings - 1].region_ids.rows, maps[doublings].region_ids.rows)
 }
 
@@ -112,17 +91,17 @@ test "a painted cell keeps some of its ground, and spreads no further than the n
 }
 
 // The sea, an island, its lake, an islet in that, and the islet's pond.
-const nested = """
-  ~~~~~~~~~
-  ~.......~
-  ~.~~~~~.~
-  ~.~...~.~
-  ~.~.~.~.~
-  ~.~...~.~
-  ~.~~~~~.~
-  ~.......~
-  ~~~~~~~~~
-  """
+const nested = [
+  "~~~~~~~~~",
+  "~.......~",
+  "~.~~~~~.~",
+  "~.~...~.~",
+  "~.~.~.~.~",
+  "~.~...~.~",
+  "~.~~~~~.~",
+  "~.......~",
+  "~~~~~~~~~",
+].join("/")
 
 test "a lake stays inside its island, however hard either one pushes" {
   (water, land) = each((1.0, 0.0), (0.0, 1.0), (1.0, 1.0))
@@ -136,8 +115,8 @@ test "a lake stays inside its island, however hard either one pushes" {
 }
 
 test "no doublings give the painting back, with its regions" {
-  map = enlarge_text("~.~\n~..", 0)
-  expect map.labels.rows == labelmap.parse("~.~\n~..").rows
+  map = enlarge_text("~.~/~..", 0)
+  expect map.labels.rows == painting("~.~/~..").rows
   expect map.region_ids.rows == [[0, 1, 2], [0, 1, 1]]
   expect map.regions[2]
     == Region { label: '~', painted_cell: Cell { x: 2, y: 0 }, painted_area: 1, area: 1 }
@@ -149,7 +128,7 @@ test "the random numbers decide the map" {
 }
 
 test "a second call with the same generator gives another map" {
-  painted = labelmap.parse(island)
+  painted = painting(island)
   var rng = random.new(1)
   first = labelmap.enlarge(painted, 3, edit rng)
   expect labelmap.enlarge(painted, 3, edit rng) != first
@@ -203,7 +182,7 @@ test "a rougher map has longer borders" {
 test "a range of exactly 100 percent keeps a label's regions square" {
   exact = AreaRange { min_percent: 100, max_percent: 100 }
   map = enlarge_text(island, 2, Options { area_by_label: Map.of_pairs([('T', exact)]) })
-  square = labelmap.parse(island).doubled().doubled()
+  square = painting(island).doubled().doubled()
   expect map.labels.map(label => label == 'T') == square.map(label => label == 'T')
   expect map.labels != square
 }
@@ -247,12 +226,6 @@ test "an area range that's negative or leaves out the painted size is refused" {
   area_by_label = Map.of_pairs([('~', area)])
   expect enlarge_text("~", 1, Options { area_by_label }) fails :bad_area_range(_)
 }
-
-fn weighted(water: F64, land: F64) -> Options<Char> {
-  Options { weights: Map.of_pairs([('~', water), ('.', land)]) }
-}
-
-const coast = "~~~~....\n".repeat(8)
 
 test "a heavier label gains more ground" {
   land =
@@ -309,8 +282,8 @@ test "on any map, a label of weight 0 gains no cell at any doubling" (seed: u64)
 test "a weight of 0 with a narrow range leaves a large island mostly square" {
   set_time_limit(120s)
   (water, least, most) = each((0.0, 72, 76), (0.25, 4, 15))
-  sea = "~~~~~~~~~~~~~~\n".repeat(2)
-  text = sea + "~~..........~~\n".repeat(6) + sea
+  sea = "~~~~~~~~~~~~~~/".repeat(2)
+  text = sea + "~~..........~~/".repeat(6) + sea
   area = AreaRange { min_percent: 95, max_percent: 105 }
   rows = enlarge_text(text, 4, Options { ..weighted(water, 1.0), area }, each(0..40)).labels.rows
 
@@ -333,7 +306,7 @@ test "a small island keeps more ground at weight 0 than at 1, and less at 0.25" 
   set_time_limit(120s)
   (land, percent) = each((0.0, 97.0), (0.25, 75.0), (1.0, 84.0))
   options = weighted(1.0, land)
-  maps = List.filled_by(200, seed => enlarge_text("~~~\n~.~\n~~~", 4, options, seed))
+  maps = List.filled_by(200, seed => enlarge_text("~~~/~.~/~~~", 4, options, seed))
   mean = F64(maps.sum(map => map.regions[1].area)) / 200.0
   expect (100.0 * mean / 256.0).round() == percent
 }
@@ -346,7 +319,7 @@ test "a coast doesn't stay straight, however hard one side pushes" {
 
 test "an island is still reshaped at the fifth doubling, however hard either side pushes" {
   (water, land) = each((1.0, 0.0), (0.0, 1.0), (1.0, 1e6), (1e6, 1.0))
-  text = "~~~~\n~..~\n~..~\n~~~~"
+  text = "~~~~/~..~/~..~/~~~~"
   options = weighted(water, land)
   expect enlarge_text(text, 5, options).labels != enlarge_text(text, 4, options).labels.doubled()
 }
@@ -354,7 +327,7 @@ test "an island is still reshaped at the fifth doubling, however hard either sid
 test "regions that trade cells with each other don't use up their ranges on one of weight 0" {
   weights = Map.of_pairs([('~', 0.0), ('.', 0.05)])
   options = Options { weights, area: AreaRange { min_percent: 56, max_percent: 125 } }
-  map = enlarge_text("~~\n.T", 6, options, seed: each(0..10))
+  map = enlarge_text("~~/.T", 6, options, seed: each(0..10))
   expect survey.blocky_regions(map.region_ids.rows, 2).is_empty()
 }
 
@@ -412,16 +385,13 @@ test "a weight that's negative or isn't finite is refused" {
 }
 
 test "labels that meet at a corner can become neighbors, unless they're kept apart" {
-  painted = Grid<Char>.of_rows([['~', '.'], ['T', '^']])
   pair = each(('~', '^'), ('^', '~'))
   var touches = 0
   for seed in 0..20 {
-    var rng = random.new(seed)
-    free = labelmap.enlarge(painted, 3, edit rng)
+    free = enlarge_text("~./T^", 3, Options {}, seed)
     if survey.borders(free.labels.rows).has(pair) { touches += 1 }
 
-    rng = random.new(seed)
-    apart = labelmap.enlarge(painted, 3, edit rng, Options { keep_apart: [pair] })
+    apart = enlarge_text("~./T^", 3, Options { keep_apart: [pair] }, seed)
     expect not survey.borders(apart.labels.rows).has(pair)
   }
 
@@ -440,13 +410,13 @@ test "no new labels touch if all that don't are kept apart" (seed: u64) {
 }
 
 test "keeping labels apart changes nothing if they never meet" {
-  text = "~~.T^\n~..T^"
+  text = "~~.T^/~..T^"
   expect enlarge_text(text, 3, Options { keep_apart: [('~', '^')] }) == enlarge_text(text, 3)
 }
 
 test "a painting in which forbidden labels share an edge is refused" {
   options = Options<Char> { keep_apart: [each(('~', '^'), ('^', '~'))] }
-  expect enlarge_text("..~\n..^", each(0, 2), options) fails :already_touching(
+  expect enlarge_text("..~/..^", each(0, 2), options) fails :already_touching(
     Cell { x: 2, y: 0 },
     Cell { x: 2, y: 1 },
   )
@@ -468,7 +438,7 @@ test "a call that fails draws no random numbers" {
   )
 
   var rng = random.new(1), untouched = random.new(1)
-  expect labelmap.enlarge(labelmap.parse(island), doublings, edit rng, options) fails _
+  expect labelmap.enlarge(painting(island), doublings, edit rng, options) fails _
   expect rng.next() == untouched.next()
 }
 
@@ -483,7 +453,7 @@ test "options for labels that aren't on the map change nothing" {
 }
 
 test "if no region may shrink, or none may grow, the painting is only scaled up" {
-  text = "~~~~\n~.T~\n~~~~"
+  text = "~~~~/~.T~/~~~~"
   stuck = each(
     Options<Char> { area: AreaRange { min_percent: 100, max_percent: 200 } },
     Options<Char> { area: AreaRange { min_percent: 50, max_percent: 100 } },
@@ -491,12 +461,12 @@ test "if no region may shrink, or none may grow, the painting is only scaled up"
   )
 
   map = enlarge_text(text, 3, Options { ..stuck, trim_spikes: each(false, true) }, each(0..40))
-  expect map.labels == labelmap.parse(text).doubled().doubled().doubled()
+  expect map.labels == painting(text).doubled().doubled().doubled()
 }
 
 test "labels that are kept apart still meet at their corner" {
   options = Options<Char> { keep_apart: [('~', '^')], trim_spikes: each(false, true) }
-  rows = enlarge_text("~.\n.^", 4, options, each(0..40)).labels.rows
+  rows = enlarge_text("~./.^", 4, options, each(0..40)).labels.rows
   expect not survey.borders(rows).has(('~', '^'))
   expect survey.contacts(rows).has(('~', '^'))
 }
@@ -507,11 +477,11 @@ fn refusal(text: Str, doublings: Int, options: Options<Char>) -> Text? {
 }
 
 test "a refusal says what's wrong" {
-  expect refusal("..~\n..^", 1, Options { keep_apart: [('~', '^')] })
+  expect refusal("..~/..^", 1, Options { keep_apart: [('~', '^')] })
     == "the painted cells (2, 0) and (2, 1) share an edge, but their labels are to be kept apart"
   expect refusal("~", 16, Options {}) == "the enlarged map would have more than 4,294,967,295 cells"
   expect refusal("~", 1, Options { area: AreaRange { min_percent: 0, max_percent: 99 } })
     == "an area range of 0% to 99% is negative or leaves out 100%"
-  expect refusal("~", 1, Options { passages: [Passage { labels: ['~'], width_percent: 0 }] })
+  expect refusal("~", 1, Options { passages: [passage("~", 0)] })
     == "a passage's width of 0% isn't between 1% and 100%"
 }

@@ -3,23 +3,12 @@
 import labelmap { AreaRange, Enlarged, Grid, Options, Passage }
 import random
 
-import ../survey { Picture }
+import ../survey
+import ./helpers { bridge, enlarge_text, expect_painted_layout, painting, passage }
 import ./squares { Square, Window }
 import ./trials { Trial }
 
-const bridge = "..~~~~~~../........../..~~~~~~.."
 const mainland = "~~....~~/".repeat(8)
-
-fn painting(rows: Str) -> Grid<Char> { labelmap.parse(rows.replace("/", "\n")) }
-
-fn passage(labels: Str, width_percent: Int) -> Passage<Char> {
-  Passage { labels: labels.char_list(), width_percent }
-}
-
-fn enlarge_text(rows: Str, doublings: Int, options: Options<Char>, seed: Int) -> Enlarged<Char> {
-  var rng = random.new(seed)
-  labelmap.enlarge(painting(rows), doublings, edit rng, options)
-}
 
 fn Trial.expect_every_way(self) { expect @has_every_way(@run().labels.rows) }
 
@@ -195,10 +184,7 @@ test "on any map, each passage's barriers stay shut" (seed: u64, trim_spikes: Bo
 test "any map keeps its layout and its areas with passages" (seed: u64) {
   trial = Trial(seed)
   map = trial.run()
-  survey.expect_same_layout(
-    Picture { labels: trial.painted.rows, ids: map.painted_region_ids.rows },
-    Picture { labels: map.labels.rows, ids: map.region_ids.rows },
-  )
+  expect_painted_layout(trial.painted, map)
 
   AreaRange { min_percent, max_percent } = trial.options.area
   for region in map.regions {

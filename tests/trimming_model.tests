@@ -1,9 +1,9 @@
 // Checks trimming against a slow model, which judges each spike by measuring the whole map.
 
 import labelmap { Enlarged, Options }
-import random
 
-import ../survey { Picture }
+import ../survey
+import ./helpers { Maps, expect_painted_layout, off_and_on }
 import ./squares
 import ./trials { Trial }
 
@@ -58,20 +58,12 @@ fn Trial.must_keep(self, map: Enlarged<Int>, x: Int, y: Int, label: Int) -> Bool
 
 // Returns the trimmed map, after checking that only spikes changed and that nothing was broken.
 fn Trial.trimmed(self) -> Enlarged<Int> {
-  var off_rng = random.new(@seed), on_rng = random.new(@seed)
-  untrimmed = labelmap.enlarge(@painted, @doublings, edit off_rng, @options)
-  options = Options { ..@options, trim_spikes: true }
-  map = labelmap.enlarge(@painted, @doublings, edit on_rng, options)
-  expect on_rng.next() == off_rng.next()
-
-  expect_only_trims(untrimmed.labels.rows, map.labels.rows)
-  expect survey.contacts(map.region_ids.rows) == survey.contacts(untrimmed.region_ids.rows)
-  survey.expect_same_layout(
-    Picture { labels: @painted.rows, ids: map.painted_region_ids.rows },
-    Picture { labels: map.labels.rows, ids: map.region_ids.rows },
-  )
-  expect @has_every_way(map.labels.rows)
-  map
+  Maps { off, on } = off_and_on(@painted, @doublings, @options, @seed)
+  expect_only_trims(off.labels.rows, on.labels.rows)
+  expect survey.contacts(on.region_ids.rows) == survey.contacts(off.region_ids.rows)
+  expect_painted_layout(@painted, on)
+  expect @has_every_way(on.labels.rows)
+  on
 }
 
 fn Trial.expect_exact_trimming(self) {
