@@ -5,42 +5,17 @@ import random
 
 import ../survey
 import ./helpers { coast, enlarge_text, expect_painted_layout, island, painting, passage, weighted }
-
-fn random_range(edit rng: random.Rng) -> AreaRange {
-  AreaRange { min_percent: rng.between(0, 100), max_percent: rng.between(100, 200) }
-}
-
-fn random_options(edit rng: random.Rng) -> Options<Int> {
-  Options {
-    weights: Map.of_pairs([(0, 10.0 * rng.float()), (2, F64(rng.below(3)))]),
-    roughness: rng.float(),
-    area: random_range(edit rng),
-    area_by_label: Map.of_pairs([(1, random_range(edit rng))]),
-  }
-}
-
-// The maps that one seed gives for each number of doublings, from 0 to `last`.
-fn stages(painted: Grid<Int>, last: Size, seed: u64, options: Options<Int>) -> List<Enlarged<Int>> {
-  var maps = List<Enlarged<Int>>()
-  for doublings in 0..=last {
-    var rng = random.new(seed)
-    maps.push(labelmap.enlarge(painted, doublings, edit rng, options))
-  }
-
-  maps
-}
+import ./trials { Trial }
 
 fn count_cells(ids: Grid<u32>, id: Int) -> Int {
   ids.rows.sum(row => row.count(each => each == id))
 }
 
 test "any map keeps its layout and its areas at every scale" (seed: u64) {
-  var rng = random.new(seed)
-  painted = Grid.of_rows(survey.random_map(edit rng))
-  options = random_options(edit rng)
-  doublings = rng.between(0, 3)
+  trial = Trial.plain(seed)
+  Trial { painted, doublings, options, .. } = trial
   scale = 1 << doublings
-  map = labelmap.enlarge(painted, doublings, edit rng, options)
+  map = trial.run()
 
   expect (map.labels.width, map.labels.height) == (painted.width * scale, painted.height * scale)
   expect_painted_layout(painted, map)
@@ -66,7 +41,7 @@ test "the layout is kept on wide maps, on thin ones and through many doublings" 
   label_count = each(2, 6)
   var rng = random.new(width + label_count)
   rows = List.filled_by(height, _ => List.filled_by(width, _ => rng.below(label_count)))
-  maps = stages(Grid.of_rows(rows), doublings, rng.next(), random_options(edit rng))
+  maps = Trial.plain_on(Grid.of_rows(rows), doublings, edit rng).stages(doublings)
 
   expect maps[0].region_ids == maps[doublings].painted_region_ids
   expect_painted_layout(maps[0].labels, maps[doublings])
@@ -74,10 +49,7 @@ test "the layout is kept on wide maps, on thin ones and through many doublings" 
 }
 
 test "a painted cell keeps some of its ground, and spreads no further than the next" (seed: u64) {
-  var rng = random.new(seed)
-  painted = Grid.of_rows(survey.random_map(edit rng))
-  options = random_options(edit rng)
-  map = labelmap.enlarge(painted, 3, edit rng, options)
+  map = Trial { ..Trial.plain(seed), doublings: 3 }.run()
 
   for y, row in map.painted_region_ids.rows {
     for x, id in row {
@@ -149,21 +121,18 @@ test "fewer doublings give an earlier stage of the same map" {
 }
 
 test "on any map, each doubling goes on from the stage before it" (seed: u64) {
-  var rng = random.new(seed)
-  painted = Grid.of_rows(survey.random_map(edit rng))
-  maps = stages(painted, 4, seed, random_options(edit rng))
+  maps = Trial.plain(seed).stages(4)
   for stage in 1..maps.size {
     survey.expect_next_stage(maps[stage - 1].region_ids.rows, maps[stage].region_ids.rows)
   }
 }
 
 test "a seed repeats any map, in whatever order the options were given" (seed: u64) {
-  var rng = random.new(seed)
-  painted = Grid.of_rows(survey.random_map(edit rng))
-  options = random_options(edit rng)
-  weights = Map.of(options.weights.entry_list().reversed(), entry => (entry.key, entry.value))
-  expect stages(painted, 2, seed, options)
-    == stages(painted, 2, seed, Options { ..options, weights })
+  var trial = Trial.plain(seed)
+  expected = trial.stages(2)
+  entries = trial.options.weights.entry_list()
+  trial.options.weights = Map.of(entries.reversed(), entry => (entry.key, entry.value))
+  expect trial.stages(2) == expected
 }
 
 // How many times the label changes along the rows.
@@ -261,12 +230,11 @@ test "a label of weight 0 never gains a cell" {
 
 test "on any map, a label of weight 0 gains no cell at any doubling" (seed: u64) {
   var rng = random.new(seed)
-  painted = Grid.of_rows(survey.random_map(edit rng))
+  var trial = Trial.plain(rng.next())
   weightless = rng.below(2)
-  var options = random_options(edit rng)
-  options.weights[weightless] = [0.0, -0.0][rng.below(2)]
+  trial.options.weights[weightless] = [0.0, -0.0][rng.below(2)]
 
-  maps = stages(painted, 3, seed, options)
+  maps = trial.stages(3)
   for stage in 1..maps.size {
     for y, row in maps[stage].labels.rows {
       for x, label in row {
@@ -402,11 +370,11 @@ test "no new labels touch if all that don't are kept apart" (seed: u64) {
   var rng = random.new(seed)
   painted = Grid.of_rows(List.filled_by(4, _ => List.filled_by(4, _ => rng.below(10))))
   touching = survey.borders(painted.rows)
-  keep_apart = List
+  var trial = Trial.plain_on(painted, 2, edit rng)
+  trial.options.keep_apart = List
     .filled_by(100, n => (n / 10, n % 10))
     .filter(pair => pair.0 < pair.1 and not touching.has(pair))
-  options = Options { ..random_options(edit rng), keep_apart }
-  expect survey.borders(labelmap.enlarge(painted, 2, edit rng, options).labels.rows) == touching
+  expect survey.borders(trial.run().labels.rows) == touching
 }
 
 test "keeping labels apart changes nothing if they never meet" {

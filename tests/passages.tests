@@ -101,7 +101,7 @@ test "passages of 100 percent hold on both sides of a shore" {
 
 test "on any map, every painted way stays open" (seed: u64) {
   set_time_limit(120s)
-  Trial(seed).expect_every_way()
+  Trial.with_passages(seed).expect_every_way()
 }
 
 test "every painted way stays open on wide maps, on thin ones and through many doublings" {
@@ -141,7 +141,7 @@ test "a passage gains no ground along an open coast" {
 }
 
 test "on any map, fewer doublings give an earlier stage with passages" (seed: u64) {
-  trial = Trial(seed)
+  trial = Trial.with_passages(seed)
   next = Trial { ..trial, doublings: trial.doublings + 1 }
   survey.expect_next_stage(trial.run().region_ids.rows, next.run().region_ids.rows)
 }
@@ -160,7 +160,7 @@ test "a border may still open between labels of different passages" {
 }
 
 test "on any map, no new border opens between the regions of a passage" (seed: u64) {
-  trial = Trial(seed)
+  trial = Trial.with_passages(seed)
   map = trial.run()
   painted_borders = survey.borders(map.painted_region_ids.rows)
   opened = survey.borders(map.region_ids.rows).difference(painted_borders)
@@ -173,7 +173,7 @@ test "on any map, no new border opens between the regions of a passage" (seed: u
 
 test "on any map, each passage's barriers stay shut" (seed: u64, trim_spikes: Bool) {
   set_time_limit(120s)
-  for drawn in [Trial(seed), Trial.with_corners(seed)] {
+  for drawn in [Trial.with_passages(seed), Trial.with_corners(seed)] {
     rows = Trial { ..drawn, options: Options { ..drawn.options, trim_spikes } }.run().labels.rows
     for Passage { labels, .. } in drawn.options.passages {
       survey.expect_same_barriers(drawn.painted.rows, rows, labels)
@@ -182,7 +182,7 @@ test "on any map, each passage's barriers stay shut" (seed: u64, trim_spikes: Bo
 }
 
 test "any map keeps its layout and its areas with passages" (seed: u64) {
-  trial = Trial(seed)
+  trial = Trial.with_passages(seed)
   map = trial.run()
   expect_painted_layout(trial.painted, map)
 
@@ -200,7 +200,7 @@ test "a passage of a label that the painting lacks changes nothing" {
 }
 
 test "on any map, order, repeats and absent labels have no effect" (seed: u64) {
-  var trial = Trial(seed)
+  var trial = Trial.with_passages(seed)
   expected = trial.run()
   trial.options.passages = trial.options.passages.reversed() + trial.options.passages
   for edit each in trial.options.passages {

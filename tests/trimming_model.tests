@@ -73,12 +73,12 @@ fn Trial.expect_exact_trimming(self) {
 
 test "on any map, trimming only changes spikes, and keeps the layout and every way" (seed: u64) {
   set_time_limit(120s)
-  _ = Trial(seed).trimmed()
+  _ = Trial.with_passages(seed).trimmed()
 }
 
 test "on any map without passages, each spike that's left is needed by a rule" (seed: u64) {
   set_time_limit(120s)
-  var trial = Trial(seed)
+  var trial = Trial.with_passages(seed)
   trial.options.passages = []
   trial.doublings = min(trial.doublings, 3)
   trial.expect_exact_trimming()
@@ -102,7 +102,7 @@ test "a passage keeps no spike that its traveler doesn't need" {
   set_time_limit(120s)
   (seed, doublings) =
     each((9, 2), (47, 2), (116, 2), (7, 3), (1264, 2), (7394, 2), (8269, 2), (400, 3))
-  var trial = Trial { ..Trial(u64(seed)), doublings }
+  var trial = Trial { ..Trial.with_passages(u64(seed)), doublings }
   width_percent = each(1, 26, 75, 100)
   for edit passage in trial.options.passages { passage.width_percent = width_percent }
   trial.expect_exact_trimming()
