@@ -7,7 +7,7 @@ part proofs/loosening
 
 import random
 
-import ./canvas { Canvas, contacts_carry_over }
+import ./canvas { Canvas, layout_carries_over }
 import ./grid { Cell, Grid }
 import ./places {
   block_at, is_freshly_doubled, is_in_reach, is_nudged, keeps_anchors, only_shrinks, starts_block,
@@ -49,7 +49,7 @@ pub fn reshape(edit canvas: Canvas, style: Style, stage: Int, edit rng: random.R
   require stage > 0
   proved require is_freshly_doubled(canvas.ids), style.weighs_labels_of(canvas)
   claim canvas.has_rules_of(old canvas, 1)
-  claim canvas.has_contacts_of(old canvas)
+  claim canvas.has_layout_of(old canvas)
   claim is_nudged(old canvas.ids, canvas.ids) and keeps_anchors(old canvas.ids, canvas.ids)
   claim style.holds_back_weightless(old canvas, canvas.ids)
 
@@ -80,7 +80,7 @@ pub fn reshape(edit canvas: Canvas, style: Style, stage: Int, edit rng: random.R
           quotas[winner] -= 1
         }
 
-        proof contacts_carry_over(old canvas, before, canvas)
+        proof layout_carries_over(old canvas, before, canvas)
       }
     }
   }

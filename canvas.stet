@@ -12,8 +12,9 @@ part proofs/trims
 
 import ./area { AreaRange, is_within }
 import ./contacts {
-  adds_no_contacts, beyond_bottom, beyond_left, beyond_right, beyond_top, cells_make_contact,
-  keeps_borders, keeps_contacts, meet, opens_no_gap, owner_of, share_border, touch,
+  adds_no_borders, adds_no_contacts, beyond_bottom, beyond_left, beyond_right, beyond_top,
+  cells_make_contact, keeps_borders, keeps_borders_and_gaps, meet, keeps_contacts, owner_of,
+  share_border, touch,
 }
 import ./grid { Cell, Grid }
 import ./paths { are_connected, connection_laws, connections_carry_over }
@@ -209,7 +210,7 @@ pub spec fn Canvas.has_rules_of(self, earlier: Canvas, growth: Int) -> Bool {
     }
 }
 
-// Regions of one label can only meet at a corner. Those that did still do.
+// A corner link is a contact between two regions of one label, which can only be at a corner.
 pub spec fn keeps_corner_links(
   before: Grid<RegionId>,
   after: Grid<RegionId>,
@@ -222,10 +223,12 @@ pub spec fn keeps_corner_links(
   }
 }
 
-pub spec fn Canvas.has_contacts_of(self, earlier: Canvas) -> Bool {
+// What every change to the canvas keeps of the way that its regions meet.
+pub spec fn Canvas.has_layout_of(self, earlier: Canvas) -> Bool {
   opaque
 
-  keeps_contacts(earlier.ids, @ids) and keeps_corner_links(earlier.ids, @ids, earlier.regions)
+  keeps_borders_and_gaps(earlier.ids, @ids)
+    and keeps_corner_links(earlier.ids, @ids, earlier.regions)
 }
 
 // No count would pass `max_cells` if the map had `growth` times as many cells.
@@ -237,7 +240,7 @@ pub spec fn Canvas.can_grow_by(self, growth: Int) -> Bool {
 pub fn Canvas.double(edit self) {
   proved require @can_grow_by(4)
   claim @has_rules_of(old self, 4) and @ids.is_double_of(old @ids)
-  claim @has_contacts_of(old self)
+  claim @has_layout_of(old self)
 
   proof areas_fit(self)
   spec before = @ids
@@ -263,7 +266,7 @@ pub fn Canvas.double(edit self) {
 pub inline fn Canvas.try_adopt(edit self, cell: Cell, neighbor: Cell) -> Bool {
   require @ids.has(cell), @ids.has(neighbor), cell.is_next_to(neighbor)
   claim @has_rules_of(old self, 1)
-  claim @has_contacts_of(old self)
+  claim @has_layout_of(old self)
   claim differs_only_at(old @ids, @ids, cell)
   claim @ids.at(cell) == (old @ids).at(if result { neighbor } else { cell })
 
@@ -282,7 +285,7 @@ pub inline fn Canvas.try_adopt(edit self, cell: Cell, neighbor: Cell) -> Bool {
 
   spec before = @ids
   @ids.set(cell, winner)
-  proof adopting_keeps_contacts(before, @ids, @regions, cell, neighbor, surroundings)
+  proof adopting_keeps_borders_and_gaps(before, @ids, @regions, cell, neighbor, surroundings)
   proof adopting_cuts_nothing(before, @ids, @regions, cell, neighbor, surroundings)
   proof adopting_keeps_labels_apart(
     before, @ids, @regions, cell, neighbor, surroundings, @forbidden,
@@ -303,8 +306,8 @@ pub inline fn Canvas.try_adopt(edit self, cell: Cell, neighbor: Cell) -> Bool {
 pub fn Canvas.try_trim(edit self, spike: Spike) -> Bool {
   proved require spike.is_in(@ids), stays_in_place(@painted, @ids, @scale)
   claim @has_rules_of(old self, 1)
-  claim @has_contacts_of(old self)
-  claim opens_no_gap(old @ids, @ids)
+  claim @has_layout_of(old self)
+  claim keeps_contacts(old @ids, @ids)
   claim stays_in_place(@painted, @ids, @scale)
   claim if result { spike.is_trimmed(old @ids, @ids) } else { identical(@ids, old @ids) }
 
@@ -320,7 +323,7 @@ pub fn Canvas.try_trim(edit self, spike: Spike) -> Bool {
   loser = @ids.at(cell)
   shrunk = @regions[loser].grown_by(-1) else return false
   grown = @regions[winner].grown_by(1) else return false
-  if spike.is_corner_link(@ids) or @is_last_in_block(spike) { return false }
+  if spike.meets_third_region(@ids) or @is_last_in_block(spike) { return false }
   if not @travelers.all(traveler => traveler.allows_trim(@painted, @ids, @scale, spike)) {
     return false
   }
@@ -328,8 +331,8 @@ pub fn Canvas.try_trim(edit self, spike: Spike) -> Bool {
   spec before = @ids
   @ids.set(cell, winner)
   proof trimming_keeps_regions(before, @ids, @regions, spike, @forbidden)
+  proof trimming_keeps_borders_and_gaps(before, @ids, spike)
   proof trimming_keeps_contacts(before, @ids, spike)
-  proof trimming_opens_no_gap(before, @ids, spike)
   proof places.trimming_stays_in_place(@painted, before, @ids, @scale, spike)
   prove every traveler in @travelers { traveler.is_suited_by(@painted, @ids, @scale) } by {
     trimming_suits_traveler(traveler, @painted, before, @ids, @scale, spike)

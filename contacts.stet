@@ -1,4 +1,12 @@
-// What it means for regions to meet each other and the map's sides, and lemmas about that.
+// What it means for regions to meet each other and the map's sides, and lemmas about that. Two
+// regions have a border if they share an edge, a contact if they share an edge or a corner, and
+// otherwise a gap. There are four rules about a change to the map:
+//
+//                  none is lost      none is new
+//     borders      keeps_borders     adds_no_borders
+//     contacts     keeps_contacts    adds_no_contacts
+//
+// Doubling and trimming obey all four. Adopting a cell only `keeps_borders_and_gaps`.
 
 import ./grid { Cell, Grid }
 import ./regions { RegionId }
@@ -45,11 +53,6 @@ pub spec fn meet(ids: Grid<RegionId>, first: Int, second: Int) -> Bool {
   }
 }
 
-// Owners that shared a border still do, and those that didn't meet still don't.
-pub spec fn keeps_contacts(before: Grid<RegionId>, after: Grid<RegionId>) -> Bool {
-  keeps_borders(before, after) and adds_no_contacts(before, after)
-}
-
 pub spec fn keeps_borders(before: Grid<RegionId>, after: Grid<RegionId>) -> Bool {
   opaque
 
@@ -58,6 +61,28 @@ pub spec fn keeps_borders(before: Grid<RegionId>, after: Grid<RegionId>) -> Bool
       if first != second and share_border(before, first, second) {
         share_border(after, first, second)
       }
+    }
+  }
+}
+
+pub spec fn adds_no_borders(before: Grid<RegionId>, after: Grid<RegionId>) -> Bool {
+  opaque
+
+  every first: Int {
+    every second: Int {
+      if first != second and share_border(after, first, second) {
+        share_border(before, first, second)
+      }
+    }
+  }
+}
+
+pub spec fn keeps_contacts(before: Grid<RegionId>, after: Grid<RegionId>) -> Bool {
+  opaque
+
+  every first: Int {
+    every second: Int {
+      if meet(before, first, second) { meet(after, first, second) }
     }
   }
 }
@@ -72,15 +97,10 @@ pub spec fn adds_no_contacts(before: Grid<RegionId>, after: Grid<RegionId>) -> B
   }
 }
 
-// Owners that met, even only at a corner, still do.
-pub spec fn opens_no_gap(before: Grid<RegionId>, after: Grid<RegionId>) -> Bool {
-  opaque
-
-  every first: Int {
-    every second: Int {
-      if first != second and meet(before, first, second) { meet(after, first, second) }
-    }
-  }
+// Owners that shared a border still do, and those that didn't meet still don't. Two that only met
+// at a corner may have parted, or come to share an edge.
+pub spec fn keeps_borders_and_gaps(before: Grid<RegionId>, after: Grid<RegionId>) -> Bool {
+  keeps_borders(before, after) and adds_no_contacts(before, after)
 }
 
 pub spec type Side = top | bottom | left | right
@@ -145,7 +165,7 @@ pub proof fn cells_make_contact(ids: Grid<RegionId>, a: Cell, b: Cell) {
 }
 
 pub proof fn sides_are_kept(before: Grid<RegionId>, after: Grid<RegionId>) {
-  require keeps_contacts(before, after)
+  require keeps_borders_and_gaps(before, after)
   claim keeps_sides(before, after)
 
   prove every id: RegionId {

@@ -16,8 +16,8 @@ import random
 
 import ./area { is_within }
 import ./borders { Style }
-import ./canvas { Canvas, LabelId, LabelPairs, RegionState, contacts_carry_over, label_of }
-import ./contacts { keeps_contacts, keeps_enclosures, keeps_sides, meet }
+import ./canvas { Canvas, LabelId, LabelPairs, RegionState, layout_carries_over, label_of }
+import ./contacts { keeps_borders_and_gaps, keeps_enclosures, keeps_sides, meet }
 import ./grid
 import ./places { never_gains, stays_in_place }
 import ./regions { area_of, ids_match_connections, max_cells }
@@ -155,7 +155,10 @@ pub fn enlarge<Label: Key + Copy + Owned>(
       and stays_in_place(result.painted_region_ids, result.region_ids, 2.power(doublings))
   }
 
-  claim if succeeds { keeps_contacts(result.painted_region_ids, result.region_ids) }
+  claim if succeeds {
+    keeps_borders_and_gaps(result.painted_region_ids, result.region_ids)
+  }
+
   claim if succeeds { keeps_sides(result.painted_region_ids, result.region_ids) }
   claim if succeeds {
     keeps_enclosures(result.painted_region_ids, result.region_ids)
@@ -164,7 +167,8 @@ pub fn enlarge<Label: Key + Copy + Owned>(
   claim if succeeds { result.keeps_corner_links() }
   claim if succeeds { result.holds_back_weightless(options, 2.power(doublings)) }
 
-  // Each traveler fits through every way that was painted for it, and gets no other.
+  // Each traveler fits through every way that was painted for it, and gets no other. Its barriers
+  // stay joined, even where they only meet at a corner.
   claim if succeeds {
     every passage in options.passages { result.keeps_passage(passage, 2.power(doublings)) }
   }
@@ -223,7 +227,7 @@ fn grow(
   proved require style.weighs_labels_of(canvas), canvas.can_grow_by(4.power(doublings))
   claim canvas.regions.size == old canvas.regions.size
   claim canvas.has_rules_of(old canvas, 4.power(doublings))
-  claim canvas.has_contacts_of(old canvas)
+  claim canvas.has_layout_of(old canvas)
   claim stays_in_place(old canvas.ids, canvas.ids, 2.power(doublings))
   claim every id, region in old canvas.regions {
     if style.is_weightless(region.label) {
@@ -236,7 +240,7 @@ fn grow(
   for done in 0..doublings {
     invariant canvas.has_rules_of(old canvas, 4.power(done))
     invariant canvas.can_grow_by(4.power(doublings - done))
-    invariant canvas.has_contacts_of(old canvas)
+    invariant canvas.has_layout_of(old canvas)
     invariant stays_in_place(old canvas.ids, canvas.ids, 2.power(done))
     invariant every id, region in old canvas.regions {
       if style.is_weightless(region.label) {
@@ -248,8 +252,8 @@ fn grow(
     canvas.double()
     spec doubled = canvas
     borders.reshape(edit canvas, style, done + 1, edit rng)
-    proof contacts_carry_over(old canvas, before, doubled)
-    proof contacts_carry_over(old canvas, doubled, canvas)
+    proof layout_carries_over(old canvas, before, doubled)
+    proof layout_carries_over(old canvas, doubled, canvas)
     proof places.shrinking_never_gains(
       old canvas.ids,
       before.ids,
@@ -270,7 +274,7 @@ fn grow(
     spec grown = canvas
     prove canvas.scale == 2.power(doublings)  // So the blocks that trimming keeps are the same.
     trimming.trim(edit canvas, style)
-    proof contacts_carry_over(old canvas, grown, canvas)
+    proof layout_carries_over(old canvas, grown, canvas)
   }
 }
 

@@ -143,7 +143,8 @@ pub spec fn Enlarged.keeps_corner_links<Label: Key + Copy + Owned>(self) -> Bool
   }
 }
 
-// The passage's traveler has every way that was painted, and no other.
+// The passage's traveler has every way that was painted, and no other. Its barriers are still
+// joined.
 pub spec fn Enlarged.keeps_passage<Label: Key + Copy + Owned>(
   self,
   passage: Passage<Label>,

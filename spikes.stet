@@ -71,7 +71,7 @@ pub inline fn spike_at(ids: Grid<RegionId>, cell: Cell) -> Spike? {
 
 // Whether a third region is at a corner of the spike's tip. The winner lies on both sides of that
 // corner and is all in one piece, so the two regions can't meet anywhere else.
-pub fn Spike.is_corner_link(self, ids: Grid<RegionId>) -> Bool {
+pub fn Spike.meets_third_region(self, ids: Grid<RegionId>) -> Bool {
   require ids.has(@cell)
 
   corners_of(@cell).any(corner => not corner.is_next_to(@stem) and ids.get(corner) != @winner)

@@ -20,7 +20,8 @@ fn Traveler.can_stand(self, ids: Grid<RegionId>, cell: Cell) -> Bool {
   ids.has(cell) and @can_use(ids.at(cell))
 }
 
-// The map `ids` has every way that was painted for the traveler, and no other.
+// The map `ids` has every way that was painted for the traveler, and no other. Its barriers are
+// still joined.
 pub spec fn Traveler.is_suited_by(
   self,
   painted: Grid<RegionId>,

@@ -3,8 +3,8 @@
 must only panic explicitly
 
 import ./borders { Style }
-import ./canvas { Canvas, contacts_carry_over }
-import ./contacts { opens_no_gap }
+import ./canvas { Canvas, layout_carries_over }
+import ./contacts { keeps_contacts }
 import ./grid { Cell }
 import ./places { stays_in_place }
 import ./regions { max_cells }
@@ -14,8 +14,8 @@ pub fn trim(edit canvas: Canvas, style: Style) {
   proved require style.weighs_labels_of(canvas)
   proved require stays_in_place(canvas.painted, canvas.ids, canvas.scale)
   claim canvas.has_rules_of(old canvas, 1)
-  claim canvas.has_contacts_of(old canvas)
-  claim opens_no_gap(old canvas.ids, canvas.ids)
+  claim canvas.has_layout_of(old canvas)
+  claim keeps_contacts(old canvas.ids, canvas.ids)
   claim canvas.scale == old canvas.scale
     and stays_in_place(canvas.painted, canvas.ids, canvas.scale)
   claim style.holds_back_weightless(old canvas, canvas.ids)
@@ -45,7 +45,7 @@ pub fn trim(edit canvas: Canvas, style: Style) {
         next.push(cell)  // A trim somewhere else may make room for it in an area range.
       }
 
-      proof contacts_carry_over(old canvas, before, canvas)
+      proof layout_carries_over(old canvas, before, canvas)
     }
 
     if not has_trimmed { return }

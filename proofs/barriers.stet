@@ -26,8 +26,8 @@ proof fn meeting_joins(
   claim piece.has(first) == piece.has(second)
 }
 
-proof fn no_gap_keeps_barriers(before: Grid<RegionId>, after: Grid<RegionId>, usable: [Bool]) {
-  require opens_no_gap(before, after)
+proof fn contacts_keep_barriers(before: Grid<RegionId>, after: Grid<RegionId>, usable: [Bool]) {
+  require keeps_contacts(before, after)
   claim keeps_barriers(before, after, usable)
 
   prove every piece: List<RegionId> {

@@ -2,11 +2,11 @@
 
 part of canvas
 
-pub proof fn contacts_carry_over(first: Canvas, second: Canvas, third: Canvas) {
-  require second.has_contacts_of(first), third.has_contacts_of(second)
+pub proof fn layout_carries_over(first: Canvas, second: Canvas, third: Canvas) {
+  require second.has_layout_of(first), third.has_layout_of(second)
   require second.regions.size == first.regions.size
   require every id, region in second.regions { region.label == first.regions[id].label }
-  claim third.has_contacts_of(first)
+  claim third.has_layout_of(first)
 }
 
 // The child of `cell` that's nearest to the block of its neighbor.
@@ -29,12 +29,7 @@ proof fn child_keeps_owner(before: Grid<RegionId>, after: Grid<RegionId>, cell: 
 
 proof fn doubling_keeps_contacts(before: Grid<RegionId>, after: Grid<RegionId>) {
   require after.is_double_of(before)
-  claim keeps_contacts(before, after)
-  claim every first: Int {
-    every second: Int {
-      if meet(before, first, second) { meet(after, first, second) }
-    }
-  }
+  claim keeps_contacts(before, after) and keeps_borders_and_gaps(before, after)
 
   prove every a: Cell {
     every b: Cell {
@@ -120,7 +115,7 @@ proof fn ring_shows_contact(
   }
 }
 
-proof fn adopting_keeps_contacts(
+proof fn adopting_keeps_borders_and_gaps(
   before: Grid<RegionId>,
   after: Grid<RegionId>,
   regions: [RegionState],
@@ -137,7 +132,7 @@ proof fn adopting_keeps_contacts(
     label_of(regions, before.at(center)),
     label_of(regions, after.at(center)),
   )
-  claim keeps_contacts(before, after) and keeps_corner_links(before, after, regions)
+  claim keeps_borders_and_gaps(before, after) and keeps_corner_links(before, after, regions)
 
   (loser, winner) = (before.at(center), after.at(center))
   (current, proposed) = (label_of(regions, loser), label_of(regions, winner))

@@ -8,15 +8,9 @@ proof fn painting_suits_traveler(traveler: Traveler, painted: Grid<RegionId>) {
   ways.painting_has_every_way(traveler.ground(painted, painted, 1))
 }
 
-proof fn doubling_opens_no_border(before: Grid<RegionId>, after: Grid<RegionId>) {
+proof fn doubling_adds_no_borders(before: Grid<RegionId>, after: Grid<RegionId>) {
   require after.is_double_of(before)
-  claim every first: Int {
-    every second: Int {
-      if first != second and share_border(after, first, second) {
-        share_border(before, first, second)
-      }
-    }
-  }
+  claim adds_no_borders(before, after)
 
   prove every a: Cell {
     every b: Cell {
@@ -42,9 +36,9 @@ proof fn doubling_suits_traveler(
   require traveler.is_suited_by(painted, before, scale), after.is_double_of(before)
   claim traveler.is_suited_by(painted, after, 2 * scale)
 
-  doubling_opens_no_border(before, after)
+  doubling_adds_no_borders(before, after)
   doubling_keeps_contacts(before, after)
-  no_gap_keeps_barriers(before, after, traveler.usable)
+  contacts_keep_barriers(before, after, traveler.usable)
   ways.doubling_keeps_ways(
     traveler.ground(painted, before, scale),
     traveler.ground(painted, after, 2 * scale),

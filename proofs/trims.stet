@@ -19,9 +19,13 @@ proof fn trimming_keeps_regions(
   detour_cuts_nothing(before, after, spike.cell, beside, spike.stem)
 }
 
-proof fn trimming_keeps_contacts(before: Grid<RegionId>, after: Grid<RegionId>, spike: Spike) {
+proof fn trimming_keeps_borders_and_gaps(
+  before: Grid<RegionId>,
+  after: Grid<RegionId>,
+  spike: Spike,
+) {
   require spike.is_trimmed(before, after)
-  claim keeps_contacts(before, after)
+  claim keeps_borders_and_gaps(before, after)
 
   Spike { cell, stem, winner } = spike
   owners = owners_around(before, cell)
@@ -42,9 +46,9 @@ proof fn trimming_keeps_contacts(before: Grid<RegionId>, after: Grid<RegionId>, 
 }
 
 // Whatever touched the spike is the winner's, or touches the stem too.
-proof fn trimming_opens_no_gap(before: Grid<RegionId>, after: Grid<RegionId>, spike: Spike) {
-  require spike.is_trimmed(before, after), not spike.is_corner_link(before)
-  claim opens_no_gap(before, after)
+proof fn trimming_keeps_contacts(before: Grid<RegionId>, after: Grid<RegionId>, spike: Spike) {
+  require spike.is_trimmed(before, after), not spike.meets_third_region(before)
+  claim keeps_contacts(before, after)
 
   Spike { cell, stem, winner } = spike
   loser = before.at(cell)
@@ -55,15 +59,9 @@ proof fn trimming_opens_no_gap(before: Grid<RegionId>, after: Grid<RegionId>, sp
   }
 }
 
-proof fn trimming_opens_no_border(before: Grid<RegionId>, after: Grid<RegionId>, spike: Spike) {
+proof fn trimming_adds_no_borders(before: Grid<RegionId>, after: Grid<RegionId>, spike: Spike) {
   require spike.is_trimmed(before, after)
-  claim every first: Int {
-    every second: Int {
-      if first != second and share_border(after, first, second) {
-        share_border(before, first, second)
-      }
-    }
-  }
+  claim adds_no_borders(before, after)
 }
 
 proof fn trimming_suits_traveler(
@@ -76,11 +74,11 @@ proof fn trimming_suits_traveler(
 ) {
   require traveler.is_suited_by(painted, before, scale), spike.is_trimmed(before, after)
   require traveler.can_accept_trim(painted, before, scale, spike)
-  require keeps_ground(painted, after, scale), opens_no_gap(before, after)
+  require keeps_ground(painted, after, scale), keeps_contacts(before, after)
   claim traveler.is_suited_by(painted, after, scale)
 
-  trimming_opens_no_border(before, after, spike)
-  no_gap_keeps_barriers(before, after, traveler.usable)
+  trimming_adds_no_borders(before, after, spike)
+  contacts_keep_barriers(before, after, traveler.usable)
   (earlier, later) =
     (traveler.ground(painted, before, scale), traveler.ground(painted, after, scale))
   if earlier.can_spare_dead_end(spike.cell, spike.stem) {
