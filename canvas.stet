@@ -10,15 +10,19 @@ part proofs/meeting
 part proofs/traveling
 part proofs/trims
 
-import ./area { AreaRange, is_within }
 import ./contacts {
   adds_no_borders, adds_no_contacts, beyond_bottom, beyond_left, beyond_right, beyond_top,
   cells_make_contact, keeps_borders, keeps_borders_and_gaps, meet, keeps_contacts, owner_of,
   share_border, touch,
 }
+import ./forbidden_pairs {
+  ForbiddenContact, LabelPairs, check_contacts, forbidden_neighbor, forbids,
+  has_no_forbidden_contact,
+}
 import ./grid { Cell, Grid }
 import ./paths { are_connected, connection_laws, connections_carry_over }
 import ./places { is_last_ground, keeps_ground, stays_in_place }
+import ./region_states { LabelId, RegionState, has_no_joined_regions, has_true_areas, label_of }
 import ./regions {
   RegionId, area_of, has_only_ids_below, has_whole_regions, areas_are_bounded, max_cells,
   ids_match_connections, whole_and_separate_is_exact,
@@ -30,60 +34,6 @@ import ./ring {
 import ./spikes { Spike }
 import ./travelers { Scale, Traveler, home_of }
 import ./ways { is_blocked, is_usable, keeps_barriers, stands_apart }
-
-// The caller's labels are numbered from 0.
-pub type LabelId = Size
-
-pub type LabelPairs = Set<(Int, Int)>
-
-// The order within a pair doesn't matter.
-pub fn forbids(pairs: LabelPairs, a: Int, b: Int) -> Bool {
-  a != b and (pairs.has((a, b)) or pairs.has((b, a)))
-}
-
-// Two painted cells share an edge, though their labels may not touch.
-pub data ForbiddenContact { cell: Cell, neighbor: Cell }
-
-pub spec fn ForbiddenContact.is_in(
-  self,
-  ids: Grid<RegionId>,
-  regions: [RegionState],
-  forbidden: LabelPairs,
-) -> Bool {
-  ids.has(@cell)
-    and ids.has(@neighbor)
-    and @cell.is_next_to(@neighbor)
-    and forbids(forbidden, label_of(regions, ids.at(@cell)), label_of(regions, ids.at(@neighbor)))
-}
-
-pub type RegionState {
-  pub readonly label: LabelId,
-  pub readonly area: Size,
-  pub readonly nominal_area: Size,
-  pub readonly range: AreaRange,
-}
-  claim @area > 0 and is_within(@range, @area, @nominal_area)
-
-pub fn RegionState.new(label: LabelId, area: Size, range: AreaRange) -> RegionState {
-  require area > 0, range.is_valid()
-
-  RegionState { label, area, nominal_area: area, range }
-}
-
-fn RegionState.doubled(self) -> RegionState {
-  proved require @area <= max_cells, @nominal_area <= max_cells
-
-  RegionState { ..self, area: 4 * @area, nominal_area: 4 * @nominal_area }
-}
-
-// Returns none if the region would vanish, or its area would leave its range.
-fn RegionState.grown_by(self, cells: Int) -> RegionState? {
-  require -1 <= cells <= 1
-  proved require @area <= max_cells
-
-  area = @area + cells
-  if area > 0 and @range.allows(area, @nominal_area) { RegionState { ..self, area } } else { none }
-}
 
 pub type Canvas {
   pub readonly ids: Grid<RegionId>,  // Each cell's region, as a position in `regions`.
@@ -101,42 +51,6 @@ pub type Canvas {
   claim has_no_forbidden_contact(@ids, @regions, @forbidden)
   claim @ids.width == @painted.width * @scale
   claim every traveler in @travelers { traveler.is_suited_by(@painted, @ids, @scale) }
-
-pub spec fn label_of(regions: [RegionState], id: RegionId) -> Int {
-  if id < regions.size { regions[id].label } else { -1 }
-}
-
-pub spec fn has_no_joined_regions(ids: Grid<RegionId>, regions: [RegionState]) -> Bool {
-  opaque
-
-  every a: Cell {
-    every b: Cell {
-      if ids.has(a) and ids.has(b) and a.is_next_to(b) and ids.at(a) != ids.at(b) {
-        label_of(regions, ids.at(a)) != label_of(regions, ids.at(b))
-      }
-    }
-  }
-}
-
-pub spec fn has_no_forbidden_contact(
-  ids: Grid<RegionId>,
-  regions: [RegionState],
-  forbidden: LabelPairs,
-) -> Bool {
-  opaque
-
-  every a: Cell {
-    every b: Cell {
-      if ids.has(a) and ids.has(b) and a.is_next_to(b) {
-        not forbids(forbidden, label_of(regions, ids.at(a)), label_of(regions, ids.at(b)))
-      }
-    }
-  }
-}
-
-pub spec fn has_true_areas(ids: Grid<RegionId>, regions: [RegionState]) -> Bool {
-  every id, region in regions { region.area == area_of(ids, id) }
-}
 
 pub fn Canvas.new(
   take ids: Grid<RegionId>,
@@ -161,40 +75,12 @@ pub fn Canvas.new(
   claim succeeds == old has_no_forbidden_contact(ids, regions, forbidden)
   claim if fails contact { contact.is_in(old ids, old regions, old forbidden) }
 
+  check_contacts(ids, regions, forbidden)
   prove every traveler in travelers { traveler.is_suited_by(ids, ids, 1) } by {
     painting_suits_traveler(traveler, ids)
   }
 
-  unchecked = Canvas { ids, regions, forbidden: Set(), travelers, painted: ids, scale: 1 }
-  unchecked.check_contacts(forbidden)
-  Canvas { ..unchecked, forbidden }
-}
-
-fn Canvas.check_contacts(self, forbidden: LabelPairs) fails ForbiddenContact {
-  claim succeeds == has_no_forbidden_contact(@ids, @regions, forbidden)
-  claim if fails contact { contact.is_in(@ids, @regions, forbidden) }
-
-  for y in 0..@ids.height {
-    for x in 0..@ids.width {
-      invariant @is_clear_before(x, y, forbidden)
-
-      cell = Cell { x, y }
-      if @forbidden_neighbor(cell, @label_at(cell), forbidden) is some(neighbor) {
-        fail ForbiddenContact { cell, neighbor }
-      }
-    }
-  }
-}
-
-// No cell that comes before (x, y) in reading order has a forbidden neighbor.
-spec fn Canvas.is_clear_before(self, x: Int, y: Int, forbidden: LabelPairs) -> Bool {
-  every a: Cell {
-    every b: Cell {
-      if a.comes_before(x, y) and @ids.has(a) and @ids.has(b) and a.is_next_to(b) {
-        not forbids(forbidden, label_of(@regions, @ids.at(a)), label_of(@regions, @ids.at(b)))
-      }
-    }
-  }
+  Canvas { ids, regions, forbidden, travelers, painted: ids, scale: 1 }
 }
 
 // Whether this canvas keeps the same rules as an earlier one, with areas `growth` times as large.
@@ -278,7 +164,7 @@ pub inline fn Canvas.try_adopt(edit self, cell: Cell, neighbor: Cell) -> Bool {
   (current, proposed) = (@regions[loser].label, @regions[winner].label)
   surroundings = @ring(cell)
   if not keeps_layout(surroundings, current, proposed) { return false }
-  if @forbidden_neighbor(cell, proposed, @forbidden) is not none { return false }
+  if forbidden_neighbor(@ids, @regions, @forbidden, cell, proposed) is not none { return false }
   if not @travelers.all(traveler => traveler.allows(@painted, @ids, @scale, cell, winner)) {
     return false
   }
@@ -359,27 +245,6 @@ fn Canvas.is_last_in_block(self, spike: Spike) -> Bool {
   }
 
   true
-}
-
-// Returns a neighbor of the cell that `label` may not touch.
-fn Canvas.forbidden_neighbor(self, cell: Cell, label: Int, forbidden: LabelPairs) -> Cell? {
-  require @ids.has(cell)
-  claim if result is some(found) {
-    @ids.has(found) and cell.is_next_to(found) and forbids(forbidden, label, @label_at(found))
-  } else {
-    every other: Cell {
-      not (@ids.has(other)
-        and cell.is_next_to(other)
-        and forbids(forbidden, label, @label_at(other)))
-    }
-  }
-
-  prove every other: Cell { not cell.is_next_to(other) or cell.neighbors().has(other) }
-  for neighbor in cell.neighbors() {
-    if @ids.has(neighbor) and forbids(forbidden, label, @label_at(neighbor)) { return neighbor }
-  }
-
-  none
 }
 
 // Gives each cell the caller's own label for its region.

@@ -1,5 +1,6 @@
 import random
 
+import ./area { AreaRange }
 import ./regions { find }
 import ./survey { Picture }
 

@@ -16,10 +16,12 @@ import random
 
 import ./area { is_within }
 import ./borders { Style }
-import ./canvas { Canvas, LabelId, LabelPairs, RegionState, layout_carries_over, label_of }
+import ./canvas { Canvas, layout_carries_over }
 import ./contacts { keeps_borders_and_gaps, keeps_enclosures, keeps_sides, meet }
+import ./forbidden_pairs { LabelPairs }
 import ./grid
 import ./places { never_gains, stays_in_place }
+import ./region_states { LabelId, RegionState, label_of }
 import ./regions { area_of, ids_match_connections, max_cells }
 import ./travelers { Traveler }
 import ./trimming
