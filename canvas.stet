@@ -22,7 +22,10 @@ import ./forbidden_pairs {
 import ./grid { Cell, Grid }
 import ./paths { are_connected, connection_laws, connections_carry_over }
 import ./places { is_last_ground, keeps_ground, stays_in_place }
-import ./region_states { LabelId, RegionState, has_no_joined_regions, has_true_areas, label_of }
+import ./region_states {
+  LabelId, RegionState, areas_allow_move, has_no_joined_regions, has_true_areas, label_of,
+  move_cell,
+}
 import ./regions {
   RegionId, area_of, has_only_ids_below, has_whole_regions, areas_are_bounded, max_cells,
   ids_match_connections, whole_and_separate_is_exact,
@@ -156,10 +159,8 @@ pub inline fn Canvas.try_adopt(edit self, cell: Cell, neighbor: Cell) -> Bool {
   claim differs_only_at(old @ids, @ids, cell)
   claim @ids.at(cell) == (old @ids).at(if result { neighbor } else { cell })
 
-  proof areas_fit(self)
   (loser, winner) = (@ids.at(cell), @ids.at(neighbor))
-  shrunk = @regions[loser].grown_by(-1) else return false
-  grown = @regions[winner].grown_by(1) else return false
+  if not areas_allow_move(@regions, loser, winner) { return false }
 
   (current, proposed) = (@regions[loser].label, @regions[winner].label)
   surroundings = @ring(cell)
@@ -170,19 +171,23 @@ pub inline fn Canvas.try_adopt(edit self, cell: Cell, neighbor: Cell) -> Bool {
   }
 
   spec before = @ids
-  @ids.set(cell, winner)
-  proof adopting_keeps_borders_and_gaps(before, @ids, @regions, cell, neighbor, surroundings)
-  proof adopting_cuts_nothing(before, @ids, @regions, cell, neighbor, surroundings)
+  move_cell(edit @ids, edit @regions, cell, winner)
+  proof adopting_keeps_borders_and_gaps(before, @ids, old @regions, cell, neighbor, surroundings)
+  proof adopting_cuts_nothing(before, @ids, old @regions, cell, neighbor, surroundings)
   proof adopting_keeps_labels_apart(
-    before, @ids, @regions, cell, neighbor, surroundings, @forbidden,
+    before,
+    @ids,
+    old @regions,
+    cell,
+    neighbor,
+    surroundings,
+    @forbidden,
   )
+  proof only_labels_matter(@ids, old @regions, @regions, @forbidden)
   prove every traveler in @travelers { traveler.is_suited_by(@painted, @ids, @scale) } by {
     adopting_suits_traveler(traveler, @painted, before, @ids, @scale, cell, neighbor)
   }
 
-  @regions[loser] = shrunk
-  @regions[winner] = grown
-  proof only_labels_matter(@ids, old @regions, @regions, @forbidden)
   true
 }
 
@@ -204,29 +209,23 @@ pub fn Canvas.try_trim(edit self, spike: Spike) -> Bool {
       and spike.cell.neighbors().count(other => (old self).label_at(other) == label) >= 3
   }
 
-  proof areas_fit(self)
-  Spike { cell, winner, .. } = spike
-  loser = @ids.at(cell)
-  shrunk = @regions[loser].grown_by(-1) else return false
-  grown = @regions[winner].grown_by(1) else return false
+  if not areas_allow_move(@regions, @ids.at(spike.cell), spike.winner) { return false }
   if spike.meets_third_region(@ids) or @is_last_in_block(spike) { return false }
   if not @travelers.all(traveler => traveler.allows_trim(@painted, @ids, @scale, spike)) {
     return false
   }
 
   spec before = @ids
-  @ids.set(cell, winner)
-  proof trimming_keeps_regions(before, @ids, @regions, spike, @forbidden)
+  move_cell(edit @ids, edit @regions, spike.cell, spike.winner)
+  proof trimming_keeps_regions(before, @ids, old @regions, spike, @forbidden)
   proof trimming_keeps_borders_and_gaps(before, @ids, spike)
   proof trimming_keeps_contacts(before, @ids, spike)
   proof places.trimming_stays_in_place(@painted, before, @ids, @scale, spike)
+  proof only_labels_matter(@ids, old @regions, @regions, @forbidden)
   prove every traveler in @travelers { traveler.is_suited_by(@painted, @ids, @scale) } by {
     trimming_suits_traveler(traveler, @painted, before, @ids, @scale, spike)
   }
 
-  @regions[loser] = shrunk
-  @regions[winner] = grown
-  proof only_labels_matter(@ids, old @regions, @regions, @forbidden)
   true
 }
 

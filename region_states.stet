@@ -4,7 +4,7 @@ must only panic explicitly
 
 import ./area { AreaRange, is_within }
 import ./grid { Cell, Grid }
-import ./regions { RegionId, area_of, max_cells }
+import ./regions { RegionId, area_of, areas_are_bounded, max_cells }
 
 // The caller's labels are numbered from 0.
 pub type LabelId = Size
@@ -29,13 +29,38 @@ pub fn RegionState.doubled(self) -> RegionState {
   RegionState { ..self, area: 4 * @area, nominal_area: 4 * @nominal_area }
 }
 
-// Returns none if the region would vanish, or its area would leave its range.
-pub fn RegionState.grown_by(self, cells: Int) -> RegionState? {
+// False if the region would vanish, or its area would leave its range.
+fn RegionState.can_grow_by(self, cells: Int) -> Bool {
   require -1 <= cells <= 1
-  proved require @area <= max_cells
 
   area = @area + cells
-  if area > 0 and @range.allows(area, @nominal_area) { RegionState { ..self, area } } else { none }
+  area > 0 and @range.allows(area, @nominal_area)
+}
+
+// Whether their areas let one region give a cell to the other.
+pub fn areas_allow_move(regions: [RegionState], loser: RegionId, winner: RegionId) -> Bool {
+  proved require loser < regions.size, winner < regions.size
+
+  regions[loser].can_grow_by(-1) and regions[winner].can_grow_by(1)
+}
+
+// Gives a cell to `winner`, and keeps both regions' areas true. Every other rule is the caller's.
+pub fn move_cell(
+  edit ids: Grid<RegionId>,
+  edit regions: List<RegionState>,
+  cell: Cell,
+  winner: RegionId,
+) {
+  require ids.has(cell)
+  proved require ids.width * ids.height <= max_cells, has_true_areas(ids, regions)
+  proved require ids.at(cell) < regions.size, winner < regions.size, ids.at(cell) != winner
+  proved require areas_allow_move(regions, ids.at(cell), winner)
+  claim has_true_areas(ids, regions)
+
+  proof areas_are_bounded(ids)
+  regions[ids.at(cell)].area -= 1
+  regions[winner].area += 1
+  ids.set(cell, winner)
 }
 
 pub spec fn label_of(regions: [RegionState], id: RegionId) -> Int {
