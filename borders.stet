@@ -9,9 +9,8 @@ import random
 
 import ./canvas { Canvas, layout_carries_over }
 import ./grid { Cell, Grid }
-import ./places {
-  block_at, is_freshly_doubled, is_in_reach, is_nudged, keeps_anchors, only_shrinks, starts_block,
-}
+import ./places { only_shrinks }
+import ./quads { is_freshly_doubled, is_in_reach, is_nudged, keeps_anchors, quad_at, starts_quad }
 import ./regions { RegionId }
 
 // `weights` has an item for each LabelId.
@@ -106,7 +105,7 @@ fn Style.one_way_quotas(self, canvas: Canvas, stage: Int) -> List<i128> {
   })
 }
 
-// Finds the cells on borders. At least one cell of each doubled block is left out, or smoothing
+// Finds the cells on borders. At least one cell of each quad is left out, or smoothing
 // would wear peninsulas away and fill in bays.
 fn loose_cells(ids: Grid<RegionId>, edit rng: random.Rng) -> List<LooseCell> {
   proved require is_freshly_doubled(ids)
@@ -115,33 +114,33 @@ fn loose_cells(ids: Grid<RegionId>, edit rng: random.Rng) -> List<LooseCell> {
   var cells = List<LooseCell>()
   for top in 0..ids.height by 2 {
     for left in 0..ids.width by 2 {
-      // Each block is visited once, so it can't lose its anchor later.
+      // Each quad is visited once, so it can't lose its anchor later.
       invariant are_found_before(ids, cells, left, top)
 
       spec before = cells
-      loosen_block(edit cells, ids, left, top, edit rng)
-      proof block_keeps_an_anchor(ids, before, cells, left, top)
+      loosen_quad(edit cells, ids, left, top, edit rng)
+      proof quad_keeps_an_anchor(ids, before, cells, left, top)
     }
   }
 
   cells
 }
 
-// Adds the loose cells of one block.
-inline fn loosen_block(
+// Adds the loose cells of one quad.
+inline fn loosen_quad(
   edit cells: List<LooseCell>,
   ids: Grid<RegionId>,
   left: Size,
   top: Size,
   edit rng: random.Rng,
 ) {
-  proved require is_freshly_doubled(ids), starts_block(ids, Cell { x: left, y: top })
-  claim adds_to_block(ids, old cells, cells, left, top) and cells.size <= old cells.size + 3
+  proved require is_freshly_doubled(ids), starts_quad(ids, Cell { x: left, y: top })
+  claim adds_to_quad(ids, old cells, cells, left, top) and cells.size <= old cells.size + 3
 
   start = cells.size
   own = ids.at(Cell { x: left, y: top })
   for (y, outer_y) in [(top, top - 1), (top + 1, top + 2)] {
-    invariant adds_to_block(ids, old cells, cells, left, top)
+    invariant adds_to_quad(ids, old cells, cells, left, top)
 
     for (x, outer_x) in [(left, left - 1), (left + 1, left + 2)] {
       horizontal = ids.get(Cell { x: outer_x, y }) else own

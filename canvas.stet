@@ -10,6 +10,7 @@ part proofs/meeting
 part proofs/traveling
 part proofs/trims
 
+import ./blocks { Scale, home_of }
 import ./contacts {
   adds_no_borders, adds_no_contacts, beyond_bottom, beyond_left, beyond_right, beyond_top,
   cells_make_contact, keeps_borders, keeps_borders_and_gaps, meet, keeps_contacts, owner_of,
@@ -19,7 +20,7 @@ import ./forbidden_pairs {
   ForbiddenContact, LabelPairs, check_contacts, forbidden_neighbor, forbids,
   has_no_forbidden_contact,
 }
-import ./grid { Cell, Grid }
+import ./grid { Cell, Grid, is_bounded }
 import ./paths { are_connected, connection_laws, connections_carry_over }
 import ./places { is_last_ground, keeps_ground, stays_in_place }
 import ./region_states {
@@ -35,7 +36,7 @@ import ./ring {
   is_safe_change, keeps_layout, loser_keeps_border, meet_around, winner_already_meets,
 }
 import ./spikes { Spike }
-import ./travelers { Scale, Traveler, home_of }
+import ./travelers { Traveler }
 import ./ways { is_blocked, is_usable, keeps_barriers, stands_apart }
 
 pub type Canvas {

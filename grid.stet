@@ -37,6 +37,11 @@ pub fn Cell.is_next_to(self, other: Cell) -> Bool {
   (i128(@x) - other.x).abs() + (i128(@y) - other.y).abs() == 1
 }
 
+// A spec function that builds a Cell from another has to show that its x and y fit in Ints, so it
+// requires this. A grid's sides are Sizes, which are at most 2^56. So this holds of each cell
+// that's on a grid or beside it, and leaves room to double it.
+pub spec fn is_bounded(cell: Cell) -> Bool { cell.x.abs() <= 1 << 56 and cell.y.abs() <= 1 << 56 }
+
 // The cell that this one came from when the grid was doubled.
 pub spec fn Cell.parent(self) -> Cell { Cell { x: @x / 2, y: @y / 2 } }
 
@@ -150,7 +155,7 @@ pub spec fn Grid.is_double_of(self, half: Grid<T>) -> Bool {
   }
 }
 
-// Returns a grid in which each cell has become a block of two by two.
+// Returns a grid in which each cell has become two by two cells.
 pub fn Grid.doubled(self) -> Grid<T> {
   claim result.is_double_of(self)
 

@@ -1,7 +1,9 @@
 // What it means for regions to stay where they were painted, and lemmas about that. None of it is
 // compiled.
 
+import ./blocks { has_in_block, is_by_block }
 import ./grid { Cell, Grid }
+import ./quads { is_nudged, keeps_anchors, quad_at }
 import ./regions { RegionId }
 import ./spikes { Spike }
 
@@ -20,14 +22,6 @@ pub spec fn keeps_ground(painted: Grid<RegionId>, fine: Grid<RegionId>, scale: I
 
   every home: Cell {
     if painted.has(home) { has_in_block(fine, home, scale, painted.at(home)) }
-  }
-}
-
-pub spec fn has_in_block(fine: Grid<RegionId>, home: Cell, scale: Int, id: RegionId) -> Bool {
-  opaque
-
-  any cell: Cell {
-    fine.has(cell) and fine.at(cell) == id and is_by_block(cell, home, scale, 0)
   }
 }
 
@@ -70,65 +64,11 @@ pub spec fn never_gains(
   }
 }
 
-// A fine cell is in the block of the painted cell `home`, or at most `margin` cells outside it.
-pub spec fn is_by_block(cell: Cell, home: Cell, scale: Int, margin: Int) -> Bool {
-  home.x * scale - margin <= cell.x < home.x * scale + scale + margin
-    and home.y * scale - margin <= cell.y < home.y * scale + scale + margin
-}
-
-// The cell is in this region, or shares an edge with it.
-pub spec fn is_in_reach(ids: Grid<RegionId>, cell: Cell, id: RegionId) -> Bool {
-  opaque
-
-  any other: Cell {
-    ids.has(other) and ids.at(other) == id and (other == cell or cell.is_next_to(other))
-  }
-}
-
-// The map is made of blocks of two by two, and each block is all in one region.
-pub spec fn is_freshly_doubled(ids: Grid<RegionId>) -> Bool {
-  ids.width % 2 == 0 and ids.height % 2 == 0 and every cell: Cell {
-    if ids.has(cell) {
-      ids.at(cell) == ids.at(Cell { x: cell.x / 2 * 2, y: cell.y / 2 * 2 })
-    }
-  }
-}
-
-// No border of the freshly doubled map has moved by more than a cell.
-pub spec fn is_nudged(doubled: Grid<RegionId>, after: Grid<RegionId>) -> Bool {
-  after.has_shape_of(doubled) and every cell: Cell {
-    if after.has(cell) and after.at(cell) != doubled.at(cell) {
-      is_in_reach(doubled, cell, after.at(cell))
-    }
-  }
-}
-
 // Each cell that the region has `after` a change was already its own.
 pub spec fn only_shrinks(before: Grid<RegionId>, after: Grid<RegionId>, id: Int) -> Bool {
   every cell: Cell {
     if after.has(cell) and after.at(cell) == id { before.has(cell) and before.at(cell) == id }
   }
-}
-
-// Each block of two by two has a cell that hasn't changed.
-pub spec fn keeps_anchors(doubled: Grid<RegionId>, after: Grid<RegionId>) -> Bool {
-  every corner: Cell {
-    if starts_block(doubled, corner) {
-      any cell in block_at(corner) { after.get(cell) == doubled.get(cell) }
-    }
-  }
-}
-
-pub spec fn starts_block(ids: Grid<RegionId>, corner: Cell) -> Bool {
-  ids.has(corner) and corner.x % 2 == 0 and corner.y % 2 == 0
-}
-
-// The block of two by two that has this cell at its top left.
-pub spec fn block_at(corner: Cell) -> [Cell; 4] {
-  require corner.x < 1 << 56, corner.y < 1 << 56
-
-  Cell { x, y } = corner
-  [corner, Cell { x: x + 1, y }, Cell { x, y: y + 1 }, Cell { x: x + 1, y: y + 1 }]
 }
 
 pub proof fn painting_is_in_place(painted: Grid<RegionId>) {
@@ -156,7 +96,7 @@ pub proof fn nudging_stays_in_place(
       }
     } by {
       corner = Cell { x: 2 * cell.x, y: 2 * cell.y }
-      prove any child in block_at(corner) { after.get(child) == doubled.get(child) }
+      prove any child in quad_at(corner) { after.get(child) == doubled.get(child) }
     }
   }
 

@@ -1,5 +1,6 @@
 // Decides whether a cell can change its region without changing where a traveler can go.
 
+import ./blocks { Scale, home_of }
 import ./contacts { share_border }
 import ./grid { Cell, Grid, corners_of }
 import ./regions { RegionId, max_cells }
@@ -7,9 +8,6 @@ import ./spikes { Spike }
 import ./ways { Ground, is_direction, is_usable, keeps_barriers, opens_no_way, place_of }
 
 pub type Percent = Int where 1 <= it <= 100
-
-// How many fine cells a painted cell's block is across.
-pub type Scale = Int where 1 <= it <= max_cells
 
 // The square that uses a passage. `usable` says of each region whether its label is in the passage.
 pub data Traveler { usable: List<Bool>, width_percent: Percent }
@@ -326,6 +324,3 @@ fn moved(cell: Cell, step: Cell, count: Int) -> Cell {
 
   Cell { x: cell.x + step.x * count, y: cell.y + step.y * count }
 }
-
-// The painted cell whose block a fine cell is in.
-pub fn home_of(cell: Cell, scale: Scale) -> Cell { Cell { x: cell.x / scale, y: cell.y / scale } }

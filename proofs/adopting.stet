@@ -4,7 +4,7 @@ part of canvas
 
 // The cell at a position of the Ring around `center`.
 spec fn around(center: Cell, at: Int) -> Cell {
-  require 0 <= center.x < 1 << 56, 0 <= center.y < 1 << 56
+  require is_bounded(center)
 
   right = if 1 <= at <= 3 { 1 } else if at >= 5 { -1 } else { 0 }
   down = if 3 <= at <= 5 { 1 } else if at == 2 or at == 6 { 0 } else { -1 }

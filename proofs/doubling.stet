@@ -81,7 +81,7 @@ proof fn row_doubles(before: [RegionId], after: [RegionId], id: Int, n: Int) {
   if n > 0 { row_doubles(before, after, id, n - 1) }
 }
 
-// The top left cell of the block that a cell is doubled to.
+// The top left cell of the quad that a cell is doubled to.
 spec fn first_child(before: Grid<RegionId>, cell: Cell) -> Cell {
   if before.has(cell) { Cell { x: 2 * cell.x, y: 2 * cell.y } } else { cell }
 }

@@ -23,11 +23,11 @@ spec fn is_loose(cells: [LooseCell], cell: Cell) -> Bool {
   any loose in cells { loose.cell == cell }
 }
 
-// Each block of two by two has a cell that isn't loose.
+// Each quad has a cell that isn't loose.
 spec fn leave_anchors(ids: Grid<RegionId>, cells: [LooseCell]) -> Bool {
   every corner: Cell {
-    if starts_block(ids, corner) {
-      any cell in block_at(corner) { not is_loose(cells, cell) }
+    if starts_quad(ids, corner) {
+      any cell in quad_at(corner) { not is_loose(cells, cell) }
     }
   }
 }
@@ -36,15 +36,15 @@ spec fn differs_only_in(before: Grid<RegionId>, after: Grid<RegionId>, cells: [L
   every cell: Cell { after.get(cell) == before.get(cell) or is_loose(cells, cell) }
 }
 
-// What holds of the cells that were found before the block at (left, top).
+// What holds of the cells that were found before the quad at (left, top).
 spec fn are_found_before(ids: Grid<RegionId>, cells: [LooseCell], left: Int, top: Int) -> Bool {
   are_loose_in(ids, cells) and leave_anchors(ids, cells) and every loose in cells {
     loose.cell.y < top or (loose.cell.y < top + 2 and loose.cell.x < left)
   }
 }
 
-// `after` is `before`, and then some loose cells of the block at (left, top).
-spec fn adds_to_block(
+// `after` is `before`, and then some loose cells of the quad at (left, top).
+spec fn adds_to_quad(
   ids: Grid<RegionId>,
   before: [LooseCell],
   after: [LooseCell],
@@ -60,15 +60,15 @@ spec fn adds_to_block(
   }
 }
 
-// Three cells can't fill a block of four, and they're in no other block.
-proof fn block_keeps_an_anchor(
+// Three cells can't fill a quad, and they're in no other quad.
+proof fn quad_keeps_an_anchor(
   ids: Grid<RegionId>,
   before: [LooseCell],
   after: [LooseCell],
   left: Size,
   top: Size,
 ) {
-  require are_found_before(ids, before, left, top), starts_block(ids, Cell { x: left, y: top })
-  require adds_to_block(ids, before, after, left, top), after.size <= before.size + 3
+  require are_found_before(ids, before, left, top), starts_quad(ids, Cell { x: left, y: top })
+  require adds_to_quad(ids, before, after, left, top), after.size <= before.size + 3
   claim are_found_before(ids, after, left + 2, top)
 }

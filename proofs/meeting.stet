@@ -9,9 +9,9 @@ pub proof fn layout_carries_over(first: Canvas, second: Canvas, third: Canvas) {
   claim third.has_layout_of(first)
 }
 
-// The child of `cell` that's nearest to the block of its neighbor.
+// The child of `cell` that's nearest to the quad of its neighbor.
 spec fn child_toward(cell: Cell, neighbor: Cell) -> Cell {
-  require cell.x.abs() <= 1 << 57, cell.y.abs() <= 1 << 57
+  require is_bounded(cell)
 
   Cell {
     x: if neighbor.x > cell.x { 2 * cell.x + 1 } else { 2 * cell.x },
