@@ -9,12 +9,10 @@ import random
 
 import ./canvas { Canvas, layout_carries_over }
 import ./grid { Cell, Grid }
-import ./places { only_shrinks }
 import ./quads { is_freshly_doubled, is_in_reach, is_nudged, keeps_anchors, quad_at, starts_quad }
+import ./quotas { Quotas }
 import ./regions { RegionId }
-
-// `weights` has an item for each LabelId.
-pub data Style { roughness: F64, weights: List<F64> }
+import ./style { Style }
 
 // A label that outweighed its neighbor by much more would win every cell, and advance in a straight
 // line. At this ratio it already goes most of the way that a border can move.
@@ -22,22 +20,7 @@ const max_weight_ratio = 4.0
 
 // How much each surrounding cell multiplies the odds of its own label. It runs from 8 for the
 // smoothest map to about 1.1 for the roughest, on a curve that was chosen by eye.
-fn Style.cohesion(self) -> F64 { 8.0 / (1.0 + 6.0 * @roughness) }
-
-pub spec fn Style.weighs_labels_of(self, canvas: Canvas) -> Bool {
-  every region in canvas.regions { region.label < @weights.size }
-}
-
-pub spec fn Style.is_weightless(self, label: Int) -> Bool {
-  0 <= label < @weights.size and @weights[label] == 0.0
-}
-
-// No region whose label has a weight of 0 has gained a cell.
-pub spec fn Style.holds_back_weightless(self, before: Canvas, after: Grid<RegionId>) -> Bool {
-  every id, region in before.regions {
-    if @is_weightless(region.label) { only_shrinks(before.ids, after, id) }
-  }
-}
+fn cohesion_of(style: Style) -> F64 { 8.0 / (1.0 + 6.0 * style.roughness) }
 
 // A cell that may change at this scale. It may only join one of the regions that were beside it
 // just after the doubling, so that a region can't creep along a border and stray from its place.
@@ -53,10 +36,10 @@ pub fn reshape(edit canvas: Canvas, style: Style, stage: Int, edit rng: random.R
   claim style.holds_back_weightless(old canvas, canvas.ids)
 
   var cells = loose_cells(canvas.ids, edit rng)
-  var quotas = style.one_way_quotas(canvas, stage)
+  var quotas = Quotas(canvas, style, stage)
 
   // The first pass is pure noise, which breaks up straight lines, and the others smooth it.
-  for cohesion in [1.0, style.cohesion(), style.cohesion()] {
+  for cohesion in [1.0, cohesion_of(style), cohesion_of(style)] {
     invariant are_loose_in(old canvas.ids, cells) and leave_anchors(old canvas.ids, cells)
     invariant differs_only_in(old canvas.ids, canvas.ids, cells)
 
@@ -69,40 +52,15 @@ pub fn reshape(edit canvas: Canvas, style: Style, stage: Int, edit rng: random.R
 
       rival = loose.pick_rival(canvas.ids, edit rng) else continue
       (loser, winner) = (canvas.ids.at(loose.cell), canvas.ids.at(rival))
-      is_one_way = style.weights[canvas.regions[loser].label] == 0.0
-      if is_one_way and (quotas[loser] <= 0 or quotas[winner] <= 0) { continue }
+      if not quotas.allow_move(loser, winner) { continue }
 
-      if happens(style.chance_to_adopt(canvas, loose.cell, rival, cohesion), edit rng) {
+      if happens(chance_to_adopt(canvas, style, loose.cell, rival, cohesion), edit rng) {
         spec before = canvas
-        if canvas.try_adopt(loose.cell, rival) and is_one_way {
-          quotas[loser] -= 1
-          quotas[winner] -= 1
-        }
-
+        if canvas.try_adopt(loose.cell, rival) { quotas.count_move(loser, winner) }
         proof layout_carries_over(old canvas, before, canvas)
       }
     }
   }
-}
-
-// How many cells each region of weight 0 may lose at this stage, and how many each other region may
-// take from those. Such cells never go back, so if one stage used up a range, borders would stay
-// square from then on. The stages get 1/2, 1/6, 1/12 and so on of it, which never add up to 1.
-fn Style.one_way_quotas(self, canvas: Canvas, stage: Int) -> List<i128> {
-  require stage > 0
-  proved require @weighs_labels_of(canvas)
-  claim result.size == canvas.regions.size
-
-  List.filled_by(canvas.regions.size, id => {
-    region = canvas.regions[id]
-    spare_percent = if @weights[region.label] == 0.0 {
-      100 - i128(region.range.min_percent)
-    } else {
-      i128(region.range.max_percent) - 100
-    }
-
-    region.nominal_area * spare_percent / 100 / (stage * (i128(stage) + 1))
-  })
 }
 
 // Finds the cells on borders. At least one cell of each quad is left out, or smoothing
@@ -172,22 +130,25 @@ fn LooseCell.pick_rival(self, ids: Grid<RegionId>, edit rng: random.Rng) -> Cell
   rng.choice(rivals[..count])
 }
 
-fn Style.chance_to_adopt(self, canvas: Canvas, cell: Cell, rival: Cell, cohesion: F64) -> F64 {
+fn chance_to_adopt(canvas: Canvas, style: Style, cell: Cell, rival: Cell, cohesion: F64) -> F64 {
   require canvas.ids.has(cell), canvas.ids.has(rival)
-  proved require @weighs_labels_of(canvas)
-  claim if @is_weightless(canvas.label_at(rival)) { result == 0.0 }
+  proved require style.weighs_labels_of(canvas)
+  claim if style.has_zero_weight(canvas.label_at(rival)) { result == 0.0 }
 
   (current, proposed) = (canvas.label_at(cell), canvas.label_at(rival))
-  if @weights[proposed] == 0.0 { return 0.0 }
+  if style.is_weightless(proposed) { return 0.0 }
 
   ring = canvas.ring(cell)
   lead = ring.count(label => label == current) - ring.count(label => label == proposed)
 
-  // A label of weight 0 can't win a cell back, so noise would never be smoothed away, and a push
+  // A weightless label can't win a cell back, so noise would never be smoothed away, and a push
   // would take its whole edge. Only its surroundings count.
-  if @weights[current] == 0.0 { return 1.0 / (1.0 + @cohesion().powi(lead)) }
+  if style.is_weightless(current) { return 1.0 / (1.0 + cohesion_of(style).powi(lead)) }
 
-  ratio = (@weights[current] / @weights[proposed]).clamp(1.0 / max_weight_ratio, max_weight_ratio)
+  ratio = (style.weights[current] / style.weights[proposed]).clamp(
+    1.0 / max_weight_ratio,
+    max_weight_ratio,
+  )
   odds_against = ratio * cohesion.powi(lead)
   1.0 / (1.0 + odds_against)
 }

@@ -15,7 +15,7 @@ part promises, proofs/numbering
 import random
 
 import ./area { is_within }
-import ./borders { Style }
+import ./borders
 import ./canvas { Canvas, layout_carries_over }
 import ./contacts { keeps_borders_and_gaps, keeps_enclosures, keeps_sides, meet }
 import ./forbidden_pairs { LabelPairs }
@@ -23,6 +23,7 @@ import ./grid
 import ./places { never_gains, stays_in_place }
 import ./region_states { LabelId, RegionState, label_of }
 import ./regions { area_of, ids_match_connections, max_cells }
+import ./style { Style }
 import ./travelers { Traveler }
 import ./trimming
 import ./ways { Ground, keeps_barriers, opens_no_way }
@@ -232,7 +233,7 @@ fn grow(
   claim canvas.has_layout_of(old canvas)
   claim stays_in_place(old canvas.ids, canvas.ids, 2.power(doublings))
   claim every id, region in old canvas.regions {
-    if style.is_weightless(region.label) {
+    if style.has_zero_weight(region.label) {
       never_gains(old canvas.ids, canvas.ids, 2.power(doublings), id)
     }
   }
@@ -245,7 +246,7 @@ fn grow(
     invariant canvas.has_layout_of(old canvas)
     invariant stays_in_place(old canvas.ids, canvas.ids, 2.power(done))
     invariant every id, region in old canvas.regions {
-      if style.is_weightless(region.label) {
+      if style.has_zero_weight(region.label) {
         never_gains(old canvas.ids, canvas.ids, 2.power(done), id)
       }
     }
@@ -297,7 +298,7 @@ fn Options.area_range(self, label: Label) -> AreaRange { @area_by_label.get(labe
 fn Options.style(self, label_ids: Map<Label, LabelId>) -> Style {
   proved require are_positions(label_ids)
   claim every label, id in label_ids {
-    id < result.weights.size and result.is_weightless(id) == @is_weightless(label)
+    id < result.weights.size and result.has_zero_weight(id) == @is_weightless(label)
   }
 
   weights = label_ids.keys().map(label => @weights.get(label) else 1.0)

@@ -2,13 +2,13 @@
 
 must only panic explicitly
 
-import ./borders { Style }
 import ./canvas { Canvas, layout_carries_over }
 import ./contacts { keeps_contacts }
 import ./grid { Cell }
 import ./places { stays_in_place }
 import ./regions { max_cells }
 import ./spikes { differs_by_trims, spike_at }
+import ./style { Style }
 
 pub fn trim(edit canvas: Canvas, style: Style) {
   proved require style.weighs_labels_of(canvas)
@@ -34,7 +34,7 @@ pub fn trim(edit canvas: Canvas, style: Style) {
       invariant differs_by_trims(old canvas.ids, canvas.ids)
 
       spike = spike_at(canvas.ids, cell) else continue
-      if style.weights[canvas.regions[spike.winner].label] == 0.0 { continue }
+      if style.is_weightless(canvas.regions[spike.winner].label) { continue }
 
       spec before = canvas
       if canvas.try_trim(spike) {

@@ -129,9 +129,9 @@ proof fn front_yields(
   prove is_direction(back)
 
   distance = (front.x - lost.x).abs() + (front.y - lost.y).abs()
-  one_way = Cell { x: back.y, y: back.x }
-  along = if front == place_of(lost).ahead(one_way, distance) {
-    one_way
+  sideways = Cell { x: back.y, y: back.x }
+  along = if front == place_of(lost).ahead(sideways, distance) {
+    sideways
   } else {
     Cell { x: -back.y, y: -back.x }
   }
