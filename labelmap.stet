@@ -10,22 +10,22 @@ pub module
 // generic code whose proof needs a claim. The functions claim `never panics` instead.
 must terminate
 
-part promises, proofs/numbering
+part arguments, numbering, promises, proofs/passages
 
 import random
 
 import ./area { is_within }
-import ./borders
 import ./canvas { Canvas, layout_carries_over }
 import ./contacts { keeps_borders_and_gaps, keeps_enclosures, keeps_sides, meet }
 import ./forbidden_pairs { LabelPairs }
 import ./grid
+import ./growing { grow }
 import ./places { never_gains, stays_in_place }
 import ./region_states { LabelId, RegionState, label_of }
 import ./regions { area_of, ids_match_connections, max_cells }
 import ./style { Style }
 import ./travelers { Traveler }
-import ./trimming
+import ./trimming { trim }
 import ./ways { Ground, keeps_barriers, opens_no_way }
 
 pub type AreaRange = area.AreaRange
@@ -195,7 +195,9 @@ pub fn enlarge<Label: Key + Copy + Owned>(
   }
 
   proof numbers_keep_labels_apart(painted, canvas, label_ids, options.keep_apart)
-  grow(edit canvas, doublings, options.style(label_ids), options.trim_spikes, edit rng)
+  style = options.style(label_ids)
+  grow(edit canvas, doublings, style, edit rng)
+  if options.trim_spikes { trim(edit canvas, style) }
 
   fine_labels = canvas.labeled(labels)
   proof numbers_keep_labels_apart(fine_labels, canvas, label_ids, options.keep_apart)
@@ -218,81 +220,6 @@ pub fn enlarge<Label: Key + Copy + Owned>(
   map
 }
 
-// Doubles and reshapes a fresh canvas, and then trims it if asked to.
-fn grow(
-  edit canvas: Canvas,
-  doublings: Int,
-  style: Style,
-  trim_spikes: Bool,
-  edit rng: random.Rng,
-) {
-  proved require doublings >= 0, identical(canvas.ids, canvas.painted)
-  proved require style.weighs_labels_of(canvas), canvas.can_grow_by(4.power(doublings))
-  claim canvas.regions.size == old canvas.regions.size
-  claim canvas.has_rules_of(old canvas, 4.power(doublings))
-  claim canvas.has_layout_of(old canvas)
-  claim stays_in_place(old canvas.ids, canvas.ids, 2.power(doublings))
-  claim every id, region in old canvas.regions {
-    if style.has_zero_weight(region.label) {
-      never_gains(old canvas.ids, canvas.ids, 2.power(doublings), id)
-    }
-  }
-
-  // Each claim is true of the painting itself, and each doubling keeps it true.
-  proof places.painting_is_in_place(canvas.ids)
-  for done in 0..doublings {
-    invariant canvas.has_rules_of(old canvas, 4.power(done))
-    invariant canvas.can_grow_by(4.power(doublings - done))
-    invariant canvas.has_layout_of(old canvas)
-    invariant stays_in_place(old canvas.ids, canvas.ids, 2.power(done))
-    invariant every id, region in old canvas.regions {
-      if style.has_zero_weight(region.label) {
-        never_gains(old canvas.ids, canvas.ids, 2.power(done), id)
-      }
-    }
-
-    spec before = canvas
-    canvas.double()
-    spec doubled = canvas
-    borders.reshape(edit canvas, style, done + 1, edit rng)
-    proof layout_carries_over(old canvas, before, doubled)
-    proof layout_carries_over(old canvas, doubled, canvas)
-    proof places.shrinking_never_gains(
-      old canvas.ids,
-      before.ids,
-      doubled.ids,
-      canvas.ids,
-      2.power(done),
-    )
-    proof places.nudging_stays_in_place(
-      old canvas.ids,
-      before.ids,
-      doubled.ids,
-      canvas.ids,
-      2.power(done),
-    )
-  }
-
-  if trim_spikes {
-    spec grown = canvas
-    prove canvas.scale == 2.power(doublings)  // So the blocks that trimming keeps are the same.
-    trimming.trim(edit canvas, style)
-    proof layout_carries_over(old canvas, grown, canvas)
-  }
-}
-
-fn check_size(painted_cells: i128, doublings: Int) fails EnlargeError {
-  require painted_cells > 0
-  claim succeeds == (doublings >= 0 and painted_cells * 4.power(doublings) <= max_cells)
-  claim if fails error {
-    error == if doublings < 0 { :negative_doublings } else { :too_large }
-  }
-
-  if doublings < 0 { fail :negative_doublings }
-  growth = 4.checked_pow(doublings) else fail :too_large
-  if painted_cells > max_cells or painted_cells * growth > max_cells { fail :too_large }
-}
-
 fn Options.area_range(self, label: Label) -> AreaRange { @area_by_label.get(label) else @area }
 
 fn Options.style(self, label_ids: Map<Label, LabelId>) -> Style {
@@ -311,74 +238,4 @@ fn Passage.traveler(self, labels: [Label]) -> Traveler {
   claim @has_traveler(result, labels)
 
   Traveler { usable: labels.map(label => @labels.has(label)), width_percent: @width_percent }
-}
-
-fn Options.check(self) fails EnlargeError {
-  claim succeeds == @are_valid()
-  claim if fails error { @have_fault(error) }
-
-  for _, weight in @weights {
-    if not weight.is_finite() or weight < 0.0 { fail :bad_weight(weight) }
-  }
-
-  if @keep_apart.any(((a, b)) => a == b) { fail :kept_apart_from_itself }
-  if not (0.0 <= @roughness <= 1.0) { fail :bad_roughness(@roughness) }
-  for range in @area_by_label.values() + [@area] {
-    if not range.is_valid() { fail :bad_area_range(range) }
-  }
-
-  // The order of the passages mustn't decide which fault is reported.
-  if @passages.any(passage => passage.labels.is_empty()) { fail :passage_without_labels }
-  for percent in @passages.map(passage => passage.width_percent).sorted() {
-    if not (1 <= percent <= 100) { fail :bad_passage_width(percent) }
-  }
-}
-
-// Numbers the different labels in the order that they first appear.
-fn number_labels<Label: Key + Copy + Owned>(labels: [Label]) -> Map<Label, LabelId> {
-  claim every label in labels { result.has(label) }
-  claim are_distinct(result) and are_positions(result)
-
-  var ids = Map<Label, LabelId>()
-  for label in labels {
-    invariant are_positions(ids)
-
-    if not ids.has(label) { ids[label] = ids.size }
-  }
-
-  ids
-}
-
-// Each label's number is its position in the Map.
-spec fn are_positions<Label: Key + Copy + Owned>(ids: Map<Label, LabelId>) -> Bool {
-  opaque
-
-  every label, id in ids { id < ids.size and ids.keys()[id] == label }
-}
-
-spec fn are_distinct<Label: Key + Copy + Owned>(ids: Map<Label, LabelId>) -> Bool {
-  every a, a_id in ids {
-    every b, b_id in ids { a == b or a_id != b_id }
-  }
-}
-
-// A pair is left out if the map lacks one of its labels, since it can never come to touch.
-fn number_pairs<Label: Key + Copy + Owned>(
-  pairs: [(Label, Label)],
-  ids: Map<Label, LabelId>,
-) -> LabelPairs {
-  claim every (a, b) in pairs {
-    if ids.has(a) and ids.has(b) { result.has((ids[a], ids[b])) }
-  }
-
-  claim every numbers in result {
-    any (a, b) in pairs { ids.has(a) and ids.has(b) and numbers == (ids[a], ids[b]) }
-  }
-
-  var numbered: LabelPairs = Set()
-  for (a, b) in pairs {
-    if ids.has(a) and ids.has(b) { numbered.add((ids[a], ids[b])) }
-  }
-
-  numbered
 }
