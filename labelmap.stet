@@ -10,19 +10,22 @@ pub module
 // generic code whose proof needs a claim. The functions claim `never panics` instead.
 must terminate
 
-part arguments, numbering, promises, proofs/passages
+part arguments, legend, numbering, promises, proofs/translating
 
 import random
 
 import ./area { is_within }
-import ./canvas { Canvas, layout_carries_over }
+import ./canvas { Canvas }
 import ./contacts { keeps_borders_and_gaps, keeps_enclosures, keeps_sides, meet }
-import ./forbidden_pairs { LabelPairs }
+import ./forbidden_pairs { ForbiddenContact, LabelPairs }
 import ./grid
 import ./growing { grow }
 import ./places { never_gains, stays_in_place }
 import ./region_states { LabelId, RegionState, label_of }
-import ./regions { area_of, ids_match_connections, max_cells }
+import ./regions {
+  area_of, has_only_ids_below, has_separate_regions, has_whole_regions, ids_match_connections,
+  max_cells,
+}
 import ./style { Style }
 import ./travelers { Traveler }
 import ./trimming { trim }
@@ -179,63 +182,13 @@ pub fn enlarge<Label: Key + Copy + Owned>(
   check_size(i128(painted.width) * painted.height, doublings)
   options.check()
 
-  found = regions.find(painted)
-  labels = found.first_cells.map(cell => painted.at(cell))
-  painted_areas = found.areas()
-  proof regions.areas_are_bounded(found.ids)
-  label_ids = number_labels(labels)
-  states = List.filled_by(labels.size, id => {
-    RegionState(label_ids[labels[id]], painted_areas[id], options.area_range(labels[id]))
-  })
-
-  forbidden = number_pairs(options.keep_apart, label_ids)
-  travelers = options.passages.map(passage => passage.traveler(labels))
-  var canvas = Canvas(found.ids, states, forbidden, travelers) catch contact {
+  (ids, legend) = read_painting(painted)
+  style = options.style(legend.label_ids)
+  var canvas = start_canvas(ids, legend, options) catch contact {
     fail :already_touching(contact.cell, contact.neighbor)
   }
 
-  proof numbers_keep_labels_apart(painted, canvas, label_ids, options.keep_apart)
-  style = options.style(label_ids)
   grow(edit canvas, doublings, style, edit rng)
   if options.trim_spikes { trim(edit canvas, style) }
-
-  fine_labels = canvas.labeled(labels)
-  proof numbers_keep_labels_apart(fine_labels, canvas, label_ids, options.keep_apart)
-  proof contacts.sides_are_kept(canvas.painted, canvas.ids)
-  proof contacts.enclosures_are_kept(canvas.painted, canvas.ids)
-  spec kept = canvas.travelers
-  map = Enlarged {
-    labels: fine_labels,
-    regions: List.filled_by(labels.size, id => Region {
-      label: labels[id],
-      painted_cell: found.first_cells[id],
-      painted_area: painted_areas[id],
-      area: canvas.regions[id].area,
-    }),
-    painted_region_ids: canvas.painted,
-    region_ids: canvas.ids,
-  }
-
-  proof travelers_keep_passages(map, labels, options.passages, kept, 2.power(doublings))
-  map
-}
-
-fn Options.area_range(self, label: Label) -> AreaRange { @area_by_label.get(label) else @area }
-
-fn Options.style(self, label_ids: Map<Label, LabelId>) -> Style {
-  proved require are_positions(label_ids)
-  claim every label, id in label_ids {
-    id < result.weights.size and result.has_zero_weight(id) == @is_weightless(label)
-  }
-
-  weights = label_ids.keys().map(label => @weights.get(label) else 1.0)
-  Style { roughness: @roughness, weights }
-}
-
-// `labels` has each region's label.
-fn Passage.traveler(self, labels: [Label]) -> Traveler {
-  require 1 <= @width_percent <= 100
-  claim @has_traveler(result, labels)
-
-  Traveler { usable: labels.map(label => @labels.has(label)), width_percent: @width_percent }
+  assemble(canvas, legend, proof_only(options))
 }
