@@ -13,7 +13,7 @@ part proofs/trims
 import ./blocks { Scale, home_of }
 import ./contacts {
   adds_no_borders, adds_no_contacts, beyond_bottom, beyond_left, beyond_right, beyond_top,
-  cells_make_contact, keeps_borders, keeps_borders_and_gaps, meet, keeps_contacts, owner_of,
+  cells_make_contact, keeps_borders, keeps_borders_and_gaps, keeps_contacts, meet, owner_of,
   share_border, touch,
 }
 import ./forbidden_pairs {

@@ -23,8 +23,7 @@ import ./growing { grow }
 import ./places { never_gains, stays_in_place }
 import ./region_states { LabelId, RegionState, label_of }
 import ./regions {
-  area_of, has_only_ids_below, has_separate_regions, has_whole_regions, ids_match_connections,
-  max_cells,
+  area_of, has_only_ids_below, has_whole_regions, ids_match_connections, max_cells,
 }
 import ./style { Style }
 import ./travelers { Traveler }

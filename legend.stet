@@ -8,7 +8,7 @@ type Legend<Label: Key + Copy + Owned> {
   first_cells: List<Cell>,
   areas: List<Size>,
   label_ids: Map<Label, LabelId>,
-}
+} where first_cells.size == labels.size and areas.size == labels.size
 
 // Returns each painted cell's region, and the legend for those.
 fn read_painting<Label: Key + Copy + Owned>(

@@ -38,13 +38,13 @@ pub fn Quotas.new(canvas: Canvas, style: Style, stage: Int) -> Quotas {
 
 // Whether `loser` may still give a cell to `winner`.
 pub fn Quotas.allow_move(self, loser: RegionId, winner: RegionId) -> Bool {
-  proved require loser < @cells_left.size, winner < @cells_left.size
+  require loser < @cells_left.size, winner < @cells_left.size
 
   not @is_weightless[loser] or (@cells_left[loser] > 0 and @cells_left[winner] > 0)
 }
 
 pub fn Quotas.count_move(edit self, loser: RegionId, winner: RegionId) {
-  proved require loser < @cells_left.size, winner < @cells_left.size
+  require loser < @cells_left.size, winner < @cells_left.size, @allow_move(loser, winner)
   claim @cells_left.size == old @cells_left.size
 
   if not @is_weightless[loser] { return }

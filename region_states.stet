@@ -39,7 +39,7 @@ fn RegionState.can_grow_by(self, cells: Int) -> Bool {
 
 // Whether their areas let one region give a cell to the other.
 pub fn areas_allow_move(regions: [RegionState], loser: RegionId, winner: RegionId) -> Bool {
-  proved require loser < regions.size, winner < regions.size
+  require loser < regions.size, winner < regions.size
 
   regions[loser].can_grow_by(-1) and regions[winner].can_grow_by(1)
 }

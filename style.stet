@@ -12,7 +12,7 @@ import ./regions { RegionId }
 pub data Style { roughness: F64, weights: List<F64> }
 
 pub fn Style.is_weightless(self, label: Int) -> Bool {
-  proved require 0 <= label < @weights.size
+  require 0 <= label < @weights.size
   claim result == @has_zero_weight(label)
 
   @weights[label] == 0.0

@@ -5,8 +5,6 @@ part of labelmap
 // The legend has an entry for each region of the painting `ids`, and a number for each label.
 spec fn Legend.describes(self, ids: Grid<RegionId>) -> Bool {
   ids.width * ids.height <= max_cells
-    and @first_cells.size == @labels.size
-    and @areas.size == @labels.size
     and has_only_ids_below(ids, @labels.size)
     and has_whole_regions(ids)
     and @has_no_joined_regions(ids)

@@ -1,6 +1,6 @@
 // These tests see passages as a user does.
 
-import labelmap { AreaRange, Enlarged, Grid, Options, Passage }
+import labelmap { AreaRange, Grid, Options, Passage }
 import random
 
 import ../survey

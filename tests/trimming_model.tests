@@ -1,6 +1,6 @@
 // Checks trimming against a slow model, which judges each spike by measuring the whole map.
 
-import labelmap { Enlarged, Options }
+import labelmap { Enlarged }
 
 import ../survey
 import ./helpers { Maps, expect_painted_layout, off_and_on }
