@@ -1,19 +1,20 @@
 # labelmap
 
-A Stet package that enlarges a small painted grid of labels into a large, natural-looking one with
+This Stet package turns a small painted map into a large one that looks natural. You paint a tiny
+grid of labels, such as water, land and forest. You get back a fine grid with winding borders and
 the same islands, lakes and narrow connections.
 
-It doubles the grid several times. After each doubling, cells along the borders may adopt a
-neighbor's label, according to your weights and random numbers. A change is refused if it would cut
-or join anything, bring forbidden labels together, take a region's area out of its range, make a
-passage too narrow or open one of its barriers.
+The package doubles the grid several times. After each doubling, cells along the borders may adopt a
+neighbor's label, according to your weights and random numbers. It refuses any change that would cut
+or join anything, or break a limit that you set.
 
-## Using it
+## Enlarging a map
 
-Add it with `stet add PATH_TO_THIS_FOLDER local/labelmap`.
+Add the package to your project with `stet add PATH_TO_THIS_FOLDER local/labelmap`. Then give
+`enlarge` a painting, a number of doublings, a random number generator and any options.
 
 ```stet
-import local/labelmap { AreaRange, Cell, Options, Passage }
+import local/labelmap { Cell, Options }
 import random
 
 const painting = """
@@ -25,67 +26,120 @@ const painting = """
   """
 
 fn main() {
-  options = Options {
-    weights: Map.of_pairs([('T', 1.5)]),
-    keep_apart: [('~', '^')],
-    area: AreaRange { min_percent: 80, max_percent: 120 },
-    passages: [Passage { labels: ['.', 'T'], width_percent: 25 }],  // Room for a cart.
-  }
+  // The forest pushes a little harder than the rest, and the mountain never borders water.
+  options = Options { weights: Map.of_pairs([('T', 1.5)]), keep_apart: [('~', '^')] }
 
   var rng = random.new(7)
-  map = labelmap.enlarge(labelmap.parse(painting), 3, edit rng, options)  // 72 by 40 cells
+  map = labelmap.enlarge(labelmap.parse(painting), 2, edit rng, options)
   Console.print(labelmap.to_text(map.labels))
 
-  region = map.regions[map.region_ids.at(Cell { x: 20, y: 20 })]
-  Console.print("{region.label} grew from an area of {region.painted_area} to {region.area}")
+  region = map.regions[map.region_ids.at(Cell { x: 6, y: 6 })]
+  Console.print("'{region.label}' grew from {region.painted_area} cells to {region.area}")
 }
 ```
 
-A label can be anything that can be a Map's key, such as a number or a variant of your own. Build
-such a grid with `Grid.of_rows(rows)`. A *region* is all the cells of one label that are connected
-across edges, so paint a river or a bridge with cells that share edges, and not as a diagonal.
+Two doublings make a map of 36 by 20 cells, so the program prints this:
 
-| Option | Default | Meaning |
-|-|-|-|
-| `weights` | 1 each | How hard a label pushes into its neighbors, up to a ratio of 4 to 1. At 0 it never gains a cell. |
-| `keep_apart` | none | Pairs of labels that may not share an edge. |
-| `roughness` | 0.5 | From 0 for rounded borders to 1 for ragged ones. |
-| `area` | 75% to 125% | How far each region may shrink or grow from its painted share of the map. |
-| `area_by_label` | none | A different range for the regions of some labels. |
-| `passages` | none | Labels that a traveler can use, and how wide their ways have to stay. See below. |
-| `trim_spikes` | off | Whether to trim the single cells that poke out of a border. See below. |
+```text
+~~~~~~~~~~~~~~~~~~~~~~~~~~~~~~~~~~~~
+~~~~~~~~~~~~~~~~~~~~~~~~~T~~~~~~~~~~
+~~~~~~..~~~~~~~~~~~~~~~~TTT~~~T~~~~~
+~~~~.........~~~~~~~~~~TTTTTTTTT~~~~
+~~~~..........~~~~~~~~~~TTTTTTTT~~~~
+~~~~.............~.~~TTTTTTTTTT~~~~~
+~~~~.................TTTTTTTTTTTT~~~
+~~~~................TTTT^^^^^^TT~~~~
+~~~~........~......TTTT^^^^^^^T~~~~~
+~~~~......~~~~~.....TTTTTT^TTTTT~~~~
+~~~~......~~~~.......TTTTTTTTTTTT~~~
+~~~~~~....~~~......TTTTTTTTTTTTTT~~~
+~~~~~~...........~~TTTTTTTTTTTTTTT~~
+~~~~~~...........~~TTTTTTTTTTTTT~~~~
+~~~~~~~.....~...~~~~TTTTTTTTTTTT~~~~
+~~~~~~....~~~~~~~~~~~~~TTTTTTTTT~~~~
+~~~~~~..~~~~~~~~~~~~~~~~TTTTTTTT~~~~
+~~~~~~.~~~~~~~~~~~~~~~~~~TTTTTTT~~~~
+~~~~~~~~~~~~~~~~~~~~~~~~~~~~TTTT~~~~
+~~~~~~~~~~~~~~~~~~~~~~~~~~~~~~~~~~~~
+'.' grew from 9 cells to 153
+```
 
-A border only moves if one side may shrink and the other may grow, so leave room on both sides of
-100%. A weight of 0 is for a label that must never gain a cell, and it has two limits:
+`parse` reads a line for each row and a character for each cell. A label can also be anything else
+that can be a Map's key, such as a number or a variant of your own. Build such a grid with
+`Grid.of_rows(rows)`.
 
-- **Regions can stay square.** Small ones do, and with a narrow range so do large ones. With water
-  at weight 0 and areas of 95% to 105%, a 10 by 6 island keeps 72% to 76% of its painted outline
-  after 4 doublings. Give the water a weight of 0.25, and it keeps 4% to 15%. If the weight has to
-  be 0, widen the range.
-- **It isn't the weakest weight.** At 4 doublings, an island of one cell in a sea of 3 by 3 averages
-  97% of its area at weight 0, 75% at 0.25, and 84% at 1. For a label to give way, use a small
-  weight above 0.
+A *region* is all the cells of one label that are connected across edges. So paint a river or a
+bridge with cells that share edges, since a diagonal line of water is a chain of ponds. The fine
+cells that a painted cell grows into are its *block*.
 
-| In the result | Meaning |
+### The result
+
+| Field | Meaning |
 |-|-|
 | `labels` | The fine grid. Read it with `at(cell)`, `get(cell)` or `rows[y][x]`. |
 | `region_ids` | The painted region behind each fine cell, as a position in `regions`. |
 | `painted_region_ids` | The same for each painted cell. |
 | `regions` | Each region's label, its first painted cell, and its area before and after. |
 
-`enlarge` fails with an `EnlargeError` if an argument is out of range, if a passage has no labels,
-if labels that are to be kept apart already share an edge, or if the result would have 2^32 cells or
-more, since ids have 32 bits. It doesn't check that the result fits in memory, so limit any
-`doublings` that come from outside. With the same seed, fewer doublings give an earlier stage of the
-same map, before any trimming.
+The same seed gives the same map. With fewer doublings, it gives an earlier stage of that map,
+before any trimming.
+
+### The options
+
+| Option | Default | Meaning |
+|-|-|-|
+| `weights` | 1 each | How hard a label pushes into its neighbors, up to a ratio of 4 to 1. At [a weight of 0](#a-weight-of-0) it never gains a cell. |
+| `keep_apart` | none | Pairs of labels that may not share an edge. |
+| `roughness` | 0.5 | From 0 for rounded borders to 1 for ragged ones. |
+| `area` | 75% to 125% | How far each region may shrink or grow from its painted share of the map. |
+| `area_by_label` | none | A different range for the regions of some labels. |
+| `passages` | none | Labels that a traveler can use, and how wide their ways have to stay. See [Passages](#passages). |
+| `trim_spikes` | off | Whether to trim the single cells that poke out of a border. See [Trimming spikes](#trimming-spikes). |
+
+A border only moves if one side may shrink and the other may grow, so leave room on both sides of
+100% in an area range.
+
+### Errors
+
+`enlarge` fails with an `EnlargeError`, and draws no random numbers, in these cases:
+
+- The number of doublings is negative, or the roughness isn't from 0 to 1.
+- A weight is negative or isn't finite, or an area range is negative or leaves out 100%.
+- A passage has no labels, or its width isn't from 1% to 100%.
+- A label is kept apart from itself, or labels that are kept apart already share an edge.
+- The result would have 2^32 cells or more, since region ids have 32 bits.
+
+### Time and memory
+
+`enlarge` doesn't check that the result fits in memory, so limit any `doublings` that come from
+outside your program.
+
+The demo's 16 by 10 island grows to 4,096 by 2,560 cells in about 0.2 s, with about 10 bytes of
+memory for each cell. Borders cost the most, so a painting of pure noise takes some 40 times as
+long, and 4 times the memory, for a result of the same size. With a passage of 25% for its dry
+labels, or with its spikes trimmed, the island takes only a little longer.
+
+## Trying the demo
+
+The demo enlarges its own island or a painting of yours, and prints it as text or as a picture.
+
+    stet build demo/main.stet -o tmp/demo
+    tmp/demo
+    tmp/demo demo/island.txt --doublings 5 --seed 3 --svg > tmp/island.svg
+    tmp/demo --doublings 5 --passage 25 --svg > tmp/passable.svg
+    tmp/demo --doublings 4 --trim-spikes --svg > tmp/trimmed.svg
 
 ## Passages
 
-Without a passage, a bridge may thin to a single fine cell. A `Passage` has the `labels` that one
-kind of traveler can use, and a `width_percent` from 1 to 100. The fine cells that a painted cell
-grows into are its *block*. The traveler is a square whose side is that percentage of a block's,
-rounded up, so 25% at 5 doublings is 8 by 8. It moves a cell at a time, up, down, left or right, and
-always lies wholly on the map and on those labels, in any mix.
+Without a passage, a bridge may thin to a single fine cell. To leave room for a cart on land and in
+the forest, import `Passage` and add this option:
+
+    passages: [Passage { labels: ['.', 'T'], width_percent: 25 }]
+
+A passage has the `labels` that one kind of traveler can use, and a `width_percent` from 1 to 100.
+The traveler is a square whose side is that percentage of a block's, rounded up, so 25% at 5
+doublings is 8 by 8. It moves a cell at a time, up, down, left or right, and always lies wholly on
+the map and on those labels, in any mix.
 
 - **Every painted way stays open.** Each painted cell of those labels has a *stop*, a place for the
   square that overlaps its block. From there it can move to the stop of each such cell that shares
@@ -157,31 +211,42 @@ Every other promise still holds, so **a few spikes may be left**. The result doe
 
 At 4 doublings the demo's island goes from over 200 spikes to a handful, for a typical seed.
 
-## The demo
+## A weight of 0
 
-    stet build demo/main.stet -o tmp/demo
-    tmp/demo
-    tmp/demo demo/island.txt --doublings 5 --seed 3 --svg > tmp/island.svg
-    tmp/demo --doublings 5 --passage 25 --svg > tmp/passable.svg
-    tmp/demo --doublings 4 --trim-spikes --svg > tmp/trimmed.svg
+A weight of 0 is for a label that must never gain a cell. It has two limits:
 
-Its 16 by 10 island grows to 4,096 by 2,560 cells in about 0.2 s, with about 10 bytes of memory for
-each cell. Borders cost the most, so a painting of pure noise takes some 40 times as long, and
-4 times the memory, for a result of the same size. With a passage of 25% for its dry labels, or
-with its spikes trimmed, the island takes only a little longer.
+- **Regions can stay square.** Small ones do, and with a narrow range so do large ones. With water
+  at weight 0 and areas of 95% to 105%, a 10 by 6 island keeps 72% to 76% of its painted outline
+  after 4 doublings. Give the water a weight of 0.25, and it keeps 4% to 15%. If the weight has to
+  be 0, widen the range.
+- **It isn't the weakest weight.** At 4 doublings, an island of one cell in a sea of 3 by 3 averages
+  97% of its area at weight 0, 75% at 0.25, and 84% at 1. For a label to give way, use a small
+  weight above 0.
+
+## Releasing your program
+
+**A program that says `must not panic` can't be released** if it enlarges a map. The release reports
+that `enlarge` may panic, because of guards, or checks at run time, that only the package's claims
+rule out. Say `must only panic explicitly` instead, which proves your own code's guards and can be
+released.
+
+`stet add` warns of 15 such guards. It doesn't read the claims, which prove that none can fail in a
+call of `enlarge`, `parse`, `to_text` or `Grid.of_rows`. Your own calls of a Grid's or a Cell's
+methods aren't covered: `at` panics for a cell off the grid, where `get` returns none.
+
+The proofs are checked here for labels that are Chars or Ints. Your own release proves some of them
+again for your type of label, which can take half a minute the first time.
 
 ## What's proved
 
 These hold for every call of `enlarge`, whatever the painting, the options, the number of doublings
 and the random numbers. Its claims in labelmap.stet have their exact wording.
 
-- A call always ends, and never panics. Running out of memory isn't covered, and an importer still
-  can't say `must not panic` (see below).
-- It's refused exactly if an argument is out of range, a passage has no labels, a label is kept
-  apart from itself, labels that are kept apart already share an edge, or the result would have 2^32
-  cells or more. The error names a fault that the call really has, and no random numbers were drawn.
+- A call always ends, and never panics. Running out of memory isn't covered.
+- It's refused in exactly the cases under [Errors](#errors). The error names a fault that the call
+  really has, and no random numbers were drawn.
 
-And for every map that it returns:
+These hold for every map that it returns:
 
 - Its width and height are the painting's, times 2 for each doubling.
 - Each label has the same number of regions as in the painting. In both grids, two cells have the
@@ -203,47 +268,36 @@ And for every map that it returns:
 - Two regions of one passage share an edge only if they did in the painting.
 - The regions of each barrier of each passage are still joined, across edges or corners.
 
-A way through a barrier would cut it in two, take it off a side of the map, or let the inside of a
-ring share an edge with its outside. Those three are ruled out above. That there's no other way
-through is a step of geometry which isn't proved.
-
 The trimming step is proved to change a cell only when it's a spike, and only to the label that
-makes it one. Two regions that meet before it, even only at a corner, still meet after it
-(trimming.stet and `Canvas.try_trim`). That it trims anything, and that it runs only when you ask
-for it, are only tested.
-
-The proofs are checked here for labels that are Chars or Ints. Your own release proves some of them
-again for your type of label, which can take half a minute the first time.
-
-`stet add` warns of 14 guards, or checks at run time, that could panic. It doesn't read the claims,
-which prove that none can fail in a call of `enlarge`, `parse`, `to_text` or `Grid.of_rows`. Your
-own calls of a Grid's or a Cell's methods aren't covered: `at` panics for a cell off the grid.
-
-**An importer that says `must not panic` can't be released** if it enlarges a map. The release
-reports that `enlarge` may panic, because of guards that only the claims rule out. Say
-`must only panic explicitly` instead, which proves your own code's guards and can be released.
+makes it one. Two regions that meet before it, even only at a corner, still meet after it. Those
+claims are in trimming.stet and on `Canvas.try_trim`.
 
 ## What's only tested
 
-- That borders do move, and what roughness and weights do to them. A map that was only scaled up
-  would meet every claim. Apart from the 10 by 6 island above, the tests of outlines use ranges that
-  are at least as wide as the default.
-- That the trip around a barrier stays long, on two paintings.
-- How passages look, and that their order, repeated labels and absent labels have no effect.
-- That trimming starts from the map that the option off gives, and leaves the generator the same.
-- That trimming leaves no spike but those that a rule needs. For a traveler of one fine cell the
-  check is a little cautious, and it kept one spike needlessly out of some 600,000 in a trial.
-- That a seed's map without passages or trimming hasn't changed, for three runs of the demo.
-- The options' defaults, and that a call advances the generator.
-- That a seed repeats its map, that fewer doublings give an earlier stage, and that a label of
-  weight 0 doesn't win back at one stage what it lost at another.
-- That a new border only opens between regions that met at a corner of four.
-- The number of each label's regions if corners count as connections. What's proved is that the same
-  regions meet at corners.
-- That `painted_cell` is a region's first cell.
-- What `parse`, `to_text` and `Grid.get` return, and the demo.
-- That a program with its own type of label can import the package and be released, under
-  `must only panic explicitly`.
+- **The look of a map** isn't proved, since one that was only scaled up would meet every claim.
+  Tests show that borders do move, and what roughness, weights and passages do to them. Apart from
+  the 10 by 6 island above, the tests of how ragged an outline is use ranges that are at least as
+  wide as the default.
+- **Barriers** are proved to stay joined, but the last step to "there's no way through" isn't. A way
+  through would cut a barrier in two, take it off a side of the map, or let the inside of a ring
+  share an edge with its outside. The proofs rule out those three, but don't show that there's no
+  fourth. Tests check on three paintings that the trip around a barrier stays long.
+- **Trimming** is tested to run only when you ask for it, to start from the map that the option off
+  gives, and to leave the generator the same. Only tests show that it trims anything, and that it
+  leaves no spike but those that a rule needs. For a traveler of one fine cell it's a little
+  cautious, and it kept one spike needlessly out of some 600,000 in a trial.
+- **Seeds** are tested to repeat their maps, and to give an earlier stage with fewer doublings.
+  Tests also show that a call advances the generator, and that a label of weight 0 doesn't win back
+  at one stage what it lost at another. Seven runs of the demo check that a seed's map hasn't
+  changed since earlier versions.
+- **Corners** have two rules that are only tested. A new border only opens between regions that met
+  at a corner of four. Each label also keeps its number of regions if corners count as connections,
+  though it's proved that the same regions of a label meet at corners.
+- **Options** are tested to have the defaults above. Tests also show that the order of passages,
+  their repeated labels and their absent labels have no effect.
+- **The rest of the interface** is covered by tests of what `parse`, `to_text`, `Grid.get` and the
+  demo return, and that `painted_cell` is a region's first cell. One script runs the example above.
+  Another releases a program with its own type of label, under `must only panic explicitly`.
 
 Generated paintings are up to 6 by 6. The layout and the stages are also tried on ten fixed ones,
 which are up to 200 cells long or are doubled up to six times. Passages are also checked by a slow
