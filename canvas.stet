@@ -184,7 +184,6 @@ pub inline fn Canvas.try_adopt(edit self, cell: Cell, neighbor: Cell) -> Bool {
     surroundings,
     @forbidden,
   )
-  proof only_labels_matter(@ids, old @regions, @regions, @forbidden)
   prove every traveler in @travelers { traveler.is_suited_by(@painted, @ids, @scale) } by {
     adopting_suits_traveler(traveler, @painted, before, @ids, @scale, cell, neighbor)
   }

@@ -21,11 +21,12 @@ pub fn grow(edit canvas: Canvas, doublings: Int, style: Style, edit rng: random.
     }
   }
 
-  // Each claim is true of the painting itself, and each doubling keeps it true.
   proof places.painting_is_in_place(canvas.ids)
   for done in 0..doublings {
     invariant canvas.has_rules_of(old canvas, 4.power(done))
     invariant canvas.can_grow_by(4.power(doublings - done))
+
+    // Each claim is true of the painting itself, and each stage keeps it true.
     invariant canvas.has_layout_of(old canvas)
     invariant stays_in_place(old canvas.ids, canvas.ids, 2.power(done))
     invariant every id, region in old canvas.regions {
@@ -38,6 +39,8 @@ pub fn grow(edit canvas: Canvas, doublings: Int, style: Style, edit rng: random.
     canvas.double()
     spec doubled = canvas
     borders.reshape(edit canvas, style, done + 1, edit rng)
+
+    // The layout outlasts the doubling, and then the reshaping.
     proof layout_carries_over(old canvas, before, doubled)
     proof layout_carries_over(old canvas, doubled, canvas)
     proof places.shrinking_never_gains(

@@ -26,7 +26,6 @@ pub fn trim(edit canvas: Canvas, style: Style) {
   // Each trim shortens the borders by two edges, so the count can't run out. Unlike a `loop`, this
   // is seen to end by an importer who doesn't prove the package's claims.
   for _ in 0..max_cells {
-    invariant canvas.has_rules_of(old canvas, 1) and canvas.ids.has_shape_of(old canvas.ids)
     invariant every each in pending { (old canvas.ids).has(each) }
 
     var next = List<Cell>(), has_trimmed = false
