@@ -9,7 +9,8 @@ import ./regions { RegionId, has_only_ids_below }
 pub type LabelPairs = Set<(Int, Int)>
 
 // The order within a pair doesn't matter.
-pub fn forbids(pairs: LabelPairs, a: Int, b: Int) -> Bool {
+// Without `inline`, a call with a large painting and no doublings takes 8% longer.
+pub inline fn forbids(pairs: LabelPairs, a: Int, b: Int) -> Bool {
   a != b and (pairs.has((a, b)) or pairs.has((b, a)))
 }
 
