@@ -20,7 +20,7 @@
   apart. At a corner of four regions they may come to share an edge, unless their labels are kept
   apart or share a passage. They may also part, if the rules above allow it: it's a barrier as a
   whole that stays joined, so two of its regions may part where a third joins them.
-- When a painting is refused because forbidden labels share an edge, the failure names the two cells.
+- If a painting is refused because forbidden labels share an edge, the failure names the two cells.
 - Cells aren't swapped in pairs, so a range of exactly 100% keeps a region's square outline. If no
   region may shrink, or none may grow, or every label has a weight of 0, the map is only scaled up,
   with no error.
